@@ -1,10 +1,11 @@
-// Splits wording into words, numbers and symbols. Statements and the table's phrases both come
-// through here, so they agree on what a word is.
+// Splits wording into words, numbers, brackets and symbols. Statements and the table's phrases both
+// come through here, so they agree on what a word is.
 import text_search
 import unicode
 import ./source { Character, Position }
 
-pub type Kind = word | number | symbol
+pub type Shape = round | square | curly
+pub type Kind = word | number | open(Shape) | close(Shape) | symbol
 
 // The white space before a token.
 pub type Gap = touching | space | line_break | blank_line
@@ -60,8 +61,19 @@ table widened(gap: Gap, is_line_break: Bool) -> Gap {
   _                   | true  => :blank_line
 }
 
+// Each bracket also has a full-width form.
 fn kind_of(c: Char) -> Kind {
-  if source.is_letter(c) { :word } else if unicode.is_digit(c) { :number } else { :symbol }
+  match c {
+    '(' | '\u{ff08}' => :open(:round)
+    ')' | '\u{ff09}' => :close(:round)
+    '[' | '\u{ff3b}' => :open(:square)
+    ']' | '\u{ff3d}' => :close(:square)
+    '{' | '\u{ff5b}' => :open(:curly)
+    '}' | '\u{ff5d}' => :close(:curly)
+    _ if source.is_letter(c) => :word
+    _ if unicode.is_digit(c) => :number
+    else => :symbol
+  }
 }
 
 // Letters and digits never share a token, so that "milk20%" still has the word "milk".
@@ -69,7 +81,7 @@ fn token_size(kind: Kind, rest: [Character]) -> Int {
   match kind {
     :word => run_size(:word, rest)
     :number => number_size(rest)
-    :symbol => 1
+    :open(_) | :close(_) | :symbol => 1
   }
 }
 

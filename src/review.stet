@@ -1,0 +1,15 @@
+// Why a statement goes to a person and not to the scale.
+import ./source { Position }
+
+pub type Review =
+  | unclosed_bracket(at: Position)
+  | unopened_bracket(at: Position)
+  | mismatched_bracket(at: Position, opened_at: Position)
+
+pub fn Review.message(self) -> Text {
+  match self {
+    :unclosed_bracket(at) => "the bracket at {at} is never closed"
+    :unopened_bracket(at) => "the bracket at {at} was never opened"
+    :mismatched_bracket(at, opened_at) => "the bracket at {at} doesn't match the one at {opened_at}"
+  }
+}
