@@ -1,0 +1,109 @@
+// The store's table of allergen phrases and exceptions.
+import ./tokens { Gap, Token }
+
+// One phrase can stand for several allergens, as soy sauce does for soy and wheat.
+pub type Meaning = allergen(names: List<Text>) | exception
+
+// A phrase is the keys of its tokens.
+pub type Table { pub readonly phrases: Map<List<Text>, Meaning>, pub readonly longest: Size }
+  claim every phrase, _ in @phrases { phrase.size <= @longest }
+
+pub type Mistake =
+  | no_name(line: Int)
+  | bad_phrase(line: Int, phrase: Text)
+  | contradiction(line: Int, phrase: Text)
+  | no_allergens
+
+pub fn Mistake.message(self) -> Text {
+  match self {
+    :no_name(line) => "line {line}: expected \"allergen: phrase, phrase\" or \"except: phrase\""
+    :bad_phrase(line, phrase) => "line {line}: \"{phrase}\" isn't a single phrase"
+    :contradiction(line, phrase) => "line {line}: \"{phrase}\" is both an allergen and an exception"
+    :no_allergens => "the table has no allergens"
+  }
+}
+
+// Reads lines such as "milk: butter, whey" and "except: cocoa butter".
+pub fn parse(text: Str) -> Table {
+  var listed = Table { phrases: Map(), longest: 0 }
+  for row in tokens.of_text(text).chunks_by(token => token.position.line) {
+    comment_at = row.find_where(token => token.key == "#") else row.size
+    if comment_at > 0 { listed.add_row(row[..comment_at], row[0].position.line) }
+  }
+
+  if not listed.phrases.any((_, meaning) => meaning is :allergen(_)) { fail Mistake.no_allergens }
+  listed.add_plurals()
+  listed
+}
+
+// Returns the positions of the tokens that take part in a match. That's all but a hyphen that
+// touches both its neighbors, so "cocoa-butter" is "cocoa butter" and "cocoa - butter" isn't.
+pub fn compared_positions(run: [Token]) -> List<Int> {
+  var positions = List<Int>()
+  for at, token in run {
+    joins = token.key == "-" and token.gap is :touching and run.get(at + 1)?.gap == Gap.touching
+    if not joins { positions.push(at) }
+  }
+
+  positions
+}
+
+fn Table.add_row(edit self, row: [Token], line: Int) {
+  colon_at = row.find_where(token => token.key == ":") else fail Mistake.no_name(line)
+  if colon_at == 0 { fail Mistake.no_name(line) }
+  name = tokens.wording(row[..colon_at])
+  meaning: Meaning = if name.lower_ascii() == "except" { :exception } else { :allergen([name]) }
+  if meaning is :allergen(_) { @add_phrase(row[..colon_at], meaning, line) }
+  for written in row[colon_at + 1..].split_where(token => token.is_separator()) {
+    if not written.is_empty() { @add_phrase(written, meaning, line) }
+  }
+}
+
+fn Table.add_phrase(edit self, written: [Token], meaning: Meaning, line: Int) {
+  if not is_phrase(written) { fail Mistake.bad_phrase(line, tokens.wording(written)) }
+  phrase: List<Text> = compared_positions(written).map(at => written[at].key)
+  both = combined(@phrases.get(phrase) else meaning, meaning)
+  @put(phrase, both else fail Mistake.contradiction(line, tokens.wording(written)))
+}
+
+// Quotes, wildcards and the like are refused, since a phrase with one would silently never match.
+fn is_phrase(written: [Token]) -> Bool {
+  written.any(token => token.kind is :word)
+    and written[0].kind is not :symbol
+    and written[written.size - 1].kind is not :symbol
+    and written.all(token => token.kind is not :symbol or token.key is "-" | "'" | "&" | ".")
+}
+
+fn combined(earlier: Meaning, later: Meaning) -> Meaning? {
+  match (earlier, later) {
+    (:exception, :exception) => :exception
+    (:allergen(names), :allergen(more)) =>
+      :allergen(names + more.filter(name => not names.has(name)))
+    else => none
+  }
+}
+
+// A table that lists "egg" mustn't miss "eggs". A plural that the store listed keeps its meaning.
+fn Table.add_plurals(edit self) {
+  for entry in @phrases.entry_list() {
+    var phrase = entry.key
+    last = phrase.pop() else panic("a phrase has a word")
+    phrase.push(plural(last))
+    if not @phrases.has(phrase) { @put(phrase, entry.value) }
+  }
+}
+
+fn plural(word: Str) -> Text {
+  if ["s", "x", "z", "ch", "sh"].any(ending => word.ends_with(ending)) { return "{word}es" }
+  if word.strip_suffix("y") is some(stem)
+      and not ["a", "e", "o", "u"].any(vowel => stem.ends_with(vowel)) {
+    return "{stem}ies"
+  }
+
+  "{word}s"
+}
+
+fn Table.put(edit self, take phrase: List<Text>, take meaning: Meaning) {
+  @longest = max(@longest, phrase.size)
+  @phrases[phrase] = meaning
+}

@@ -1,0 +1,36 @@
+fn meaning_in(text: Str, keys: Str) -> Meaning? {
+  phrase: List<Text> = keys.words().map(key => "{key}")
+  parse(text).phrases.get(phrase)
+}
+
+test "a row names an allergen and its phrases, or lists exceptions" {
+  text = "\u{feff}# Ours\r\n\r\nMilk: Butter, Crème Fraîche; whey,  # ghee\rEXCEPT: cocoa-butter"
+  expect meaning_in(text, each("milk", "butter", "creme fraiche", "whey")) == :allergen(["Milk"])
+  expect meaning_in(text, "cocoa butter") == :exception
+  expect meaning_in(text, each("except", "ghee", "cocoa", "ours")) is none
+}
+
+test "a phrase may stand for several allergens" {
+  expect meaning_in("soy: soy sauce, soy sauce\nwheat: soy sauce", "soy sauce")
+    == :allergen(["soy", "wheat"])
+}
+
+test "a phrase covers its plural, unless the table lists that" {
+  text = "x: egg, anchovy, whey, peach, brazil nut, sole\nexcept: butter bean, soles"
+  expect meaning_in(text, each("eggs", "anchovies", "wheys", "peaches", "brazil nuts"))
+    == :allergen(["x"])
+  expect meaning_in(text, each("butter beans", "soles")) == :exception
+}
+
+test "a table that could miss an allergen is refused" {
+  expect parse(each("", "# empty", "except: cocoa butter")) fails :no_allergens
+  expect parse(each("egg:\nmilk, butter", "egg:\n: butter")) fails :no_name(2)
+  expect parse("milk: butter\nexcept: BUTTER") fails :contradiction(2, "BUTTER")
+  expect parse("except: milk\nmilk:") fails :contradiction(2, "milk")
+}
+
+test "a phrase that would never match is refused" {
+  phrase = each("\"whey\"", "casein*", "whey egg: yolk", "whey.", "whey/curd", "12")
+  expect parse("milk: {phrase}") fails :bad_phrase(1, _)
+  expect parse("milk, egg: custard") fails :bad_phrase(1, "milk, egg")
+}
