@@ -1,0 +1,138 @@
+// Decides which words are allergens.
+import ./allergens { Meaning, Table }
+import ./tokens { Token }
+
+// A phrase from the table, found at keys[start..end].
+pub data Match { start: Size, end: Size, meaning: Meaning }
+
+// A token, with the match that decides whether it's an allergen.
+pub data Judged { token: Token, decider: Match? }
+
+pub fn Judged.is_allergen(self) -> Bool {
+  @decider is some(found) and found.meaning is :allergen(_)
+}
+
+pub fn judge(run: [Token], listed: Table) -> List<Judged> {
+  claim result.map(judged => judged.token) == run
+
+  var judged = run.map(token => Judged { token, decider: none })
+  positions = allergens.compared_positions(run)
+  keys: List<Text> = positions.map(at => run[at].key)
+  for index, decider in deciders(keys, listed) {
+    invariant judged.size == run.size and every at, item in judged { item.token == run[at] }
+
+    judged[positions[index]].decider = decider
+  }
+
+  judged
+}
+
+pub fn wording(run: [Judged]) -> Text { tokens.wording(run.map(judged => judged.token)) }
+
+spec fn is_match(found: Match, keys: [Text], listed: Table) -> Bool {
+  found.start < found.end <= keys.size
+    and listed.phrases.get(keys[found.start..found.end]) == found.meaning
+}
+
+spec fn covers(found: Match, at: Int) -> Bool { found.start <= at < found.end }
+
+// The longer phrase wins, and an exception never wins a tie with an allergen.
+spec fn prevails(winner: Match, rival: Match) -> Bool {
+  lead = (winner.end - winner.start) - (rival.end - rival.start)
+  if winner.meaning is :exception and rival.meaning is :allergen(_) { lead > 0 } else { lead >= 0 }
+}
+
+// Returns the match that decides each key.
+fn deciders(keys: [Text], listed: Table) -> List<Match?> {
+  claim result.size == keys.size
+
+  // A word is only ever decided by a phrase of the table that it's part of.
+  claim every at, decider in result {
+    if decider is some(winner) { is_match(winner, keys, listed) and covers(winner, at) }
+  }
+
+  // No phrase is overlooked, and only a longer exception can hide an allergen.
+  claim every rival: Match {
+    if is_match(rival, keys, listed) {
+      every at in rival.start..rival.end { result[at] is some(winner) and prevails(winner, rival) }
+    }
+  }
+
+  strongest(all_matches(keys, listed), keys.size)
+}
+
+fn all_matches(keys: [Text], listed: Table) -> List<Match> {
+  claim every found in result { is_match(found, keys, listed) }
+  claim every found: Match {
+    if is_match(found, keys, listed) { result.has(found) }
+  }
+
+  var matches = List<Match>()
+  for start in 0..keys.size {
+    invariant every found in matches { is_match(found, keys, listed) }
+    invariant every found: Match {
+      if is_match(found, keys, listed) and found.start < start { matches.has(found) }
+    }
+
+    matches.append(matches_from(start, keys, listed))
+  }
+
+  matches
+}
+
+fn matches_from(start: Size, keys: [Text], listed: Table) -> List<Match> {
+  require start < keys.size
+  claim every found in result { is_match(found, keys, listed) }
+  claim every found: Match {
+    if is_match(found, keys, listed) and found.start == start { result.has(found) }
+  }
+
+  var matches = List<Match>()
+  for end in start + 1..min(start + listed.longest, keys.size) + 1 {
+    invariant every found in matches { is_match(found, keys, listed) }
+    invariant every found: Match {
+      if is_match(found, keys, listed) and found.start == start and found.end < end {
+        matches.has(found)
+      }
+    }
+
+    if listed.phrases.get(keys[start..end]) is some(meaning) {
+      matches.push(Match { start, end, meaning })
+    }
+  }
+
+  matches
+}
+
+fn strongest(matches: [Match], size: Size) -> List<Match?> {
+  proved require every found in matches { found.start < found.end <= size }
+  claim result.size == size
+  claim every at, decider in result { is_strongest(decider, matches, at) }
+
+  var best = List.filled<Match?>(size, none)
+  for index, found in matches {
+    invariant best.size == size
+    invariant every i, decider in best { is_strongest(decider, matches[..index], i) }
+
+    for at in found.start..found.end {
+      invariant best.size == size
+      invariant every i, decider in best {
+        is_strongest(decider, matches[..if found.start <= i < at { index + 1 } else { index }], i)
+      }
+
+      if best[at] is some(held) and held.rank() >= found.rank() { continue }
+      best[at] = found
+    }
+  }
+
+  best
+}
+
+spec fn is_strongest(decider: Match?, matches: [Match], at: Int) -> Bool {
+  winner = decider else return every rival in matches { not covers(rival, at) }
+  matches.has(winner) and covers(winner, at) and every rival in matches {
+    if covers(rival, at) { prevails(winner, rival) }
+  }
+}
+
+fn Match.rank(self) -> (Int, Bool) { (@end - @start, @meaning is :allergen(_)) }
