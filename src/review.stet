@@ -5,11 +5,15 @@ pub type Review =
   | unclosed_bracket(at: Position)
   | unopened_bracket(at: Position)
   | mismatched_bracket(at: Position, opened_at: Position)
+  | too_wide(at: Position, width: Int)
+  | too_long(needed: Int, lines: Int)
 
 pub fn Review.message(self) -> Text {
   match self {
     :unclosed_bracket(at) => "the bracket at {at} is never closed"
     :unopened_bracket(at) => "the bracket at {at} was never opened"
     :mismatched_bracket(at, opened_at) => "the bracket at {at} doesn't match the one at {opened_at}"
+    :too_wide(at, width) => "the word at {at} doesn't fit in {width.with_noun("column", "columns")}"
+    :too_long(needed, lines) => "it takes {needed} lines, and the label holds {lines}"
   }
 }

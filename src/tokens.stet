@@ -11,8 +11,9 @@ pub type Kind = word | number | open(Shape) | close(Shape) | symbol
 pub type Gap = touching | space | line_break | blank_line
 
 pub data Token {
-  text: Text,  // as it was written
-  key: Text,   // as it's compared, without capitals or accents
+  text: Text,     // as it was written
+  key: Text,      // as it's compared, without capitals or accents
+  columns: Size,  // the room that it takes on a label
   kind: Kind,
   gap: Gap,
   position: Position,
@@ -35,7 +36,8 @@ pub fn split(characters: [Character]) -> List<Token> {
     kind = kind_of(first.value)
     end = at + token_size(kind, characters[at..])
     text = source.text_of(characters[at..end])
-    found.push(Token { key: key_of(text), text, kind, gap, position: first.position })
+    columns = unicode.display_width(text)
+    found.push(Token { key: key_of(text), text, columns, kind, gap, position: first.position })
     gap = :touching
     at = end
   }
