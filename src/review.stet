@@ -5,6 +5,8 @@ pub type Review =
   | unclosed_bracket(at: Position)
   | unopened_bracket(at: Position)
   | mismatched_bracket(at: Position, opened_at: Position)
+  | nested_warning(at: Position)
+  | unclear_warning_end(at: Position)
   | too_wide(at: Position, width: Int)
   | too_long(needed: Int, lines: Int)
 
@@ -13,6 +15,8 @@ pub fn Review.message(self) -> Text {
     :unclosed_bracket(at) => "the bracket at {at} is never closed"
     :unopened_bracket(at) => "the bracket at {at} was never opened"
     :mismatched_bracket(at, opened_at) => "the bracket at {at} doesn't match the one at {opened_at}"
+    :nested_warning(at) => "the warning at {at} is inside an ingredient's brackets"
+    :unclear_warning_end(at) => "the warning at {at} may run on into ingredients"
     :too_wide(at, width) => "the word at {at} doesn't fit in {width.with_noun("column", "columns")}"
     :too_long(needed, lines) => "it takes {needed} lines, and the label holds {lines}"
   }

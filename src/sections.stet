@@ -1,0 +1,142 @@
+// Tells a statement's may-contain warnings from its ingredients.
+import ./brackets
+import ./review { Review }
+import ./tokens { Token }
+import ./vocabulary
+
+pub type Role = ingredients | warning
+
+// Each section starts a new line on the label.
+pub data Section { role: Role, tokens: List<Token> }
+
+// A warning runs to the end of its sentence.
+pub fn split(run: [Token]) -> List<Section> {
+  claim if succeeds { result.flat_map(section => section.tokens) == run }
+  claim if succeeds { brackets.is_balanced(run) }
+
+  starts = section_starts(run, brackets.depths(run))
+  var sections = List<Section>(), role = Role.ingredients, start = 0
+  for at in 0..run.size {
+    invariant 0 <= start <= at and sections.flat_map(section => section.tokens) == run[..start]
+
+    next_role = starts.get(at) else continue
+    if at > start { sections.push(Section { role, tokens: run[start..at] }) }
+    role = next_role
+    start = at
+  }
+
+  if start < run.size { sections.push(Section { role, tokens: run[start..] }) }
+  sections
+}
+
+fn section_starts(run: [Token], depths: [Int]) -> Map<Int, Role> {
+  var starts = Map<Int, Role>(), start = 0
+  for end in 1..=run.size {
+    if end < run.size and (depths[end] > 0 or not ends_sentence(run[..end], run[end])) { continue }
+    warning_at = find_warning(run[start..end], depths[start..end])
+
+    // Words before a warning in its sentence could be of either kind, so they get their own line.
+    if warning_at is not none or run[start].gap is :blank_line { starts[start] = :ingredients }
+    if warning_at is some(offset) {
+      starts[start + offset] = :warning
+      starts[end] = :ingredients
+    }
+
+    start = end
+  }
+
+  starts
+}
+
+fn ends_sentence(before: [Token], next: Token) -> Bool {
+  last = before[before.size - 1]
+  if next.key is "." | "!" | "," | ";" | ":" { return false }
+  if next.gap is :blank_line { return last.key is not "," | ";" | ":" }
+  ends_with_stop(if last.kind is :close(_) { before[..before.size - 1] } else { before })
+}
+
+fn ends_with_stop(run: [Token]) -> Bool {
+  [word, stop] = run.last_items(2) else return false
+
+  // Neither "e.g." nor "i.e." ends a sentence, and nor does "Warning!".
+  stop.key is "." | "!"
+    and word.key is not "e" | "g" | "i" | "warning" | "caution"
+    and not vocabulary.is_abbreviation(word)
+}
+
+// Returns where the sentence's warning starts. Fails if an ingredient could be taken for part of
+// it.
+fn find_warning(sentence: [Token], depths: [Int]) -> Int? {
+  opener_at = try find_opener(sentence)
+  position = sentence[opener_at].position
+  start = lead_in_start(sentence, opener_at)
+  is_nested = depths[start] > 0
+  if is_nested and not fills_last_brackets(sentence, depths, start) {
+    fail Review.nested_warning(position)
+  }
+
+  if has_new_heading(sentence[opener_at..]) { fail Review.unclear_warning_end(position) }
+  if is_nested { return start - 1 }
+
+  // In "flour, may contain nuts, milk", the milk could be of either kind.
+  if not is_set_apart(sentence, start) and sentence[start..].any(token => token.is_separator()) {
+    fail Review.unclear_warning_end(position)
+  }
+
+  start
+}
+
+fn find_opener(sentence: [Token]) -> Int? {
+  for at in 0..sentence.size {
+    if vocabulary.opens_warning(sentence[at..]) { return at }
+  }
+
+  none
+}
+
+fn lead_in_start(sentence: [Token], opener_at: Int) -> Int {
+  var start = opener_at
+  for at, token in reverse sentence[..opener_at] {
+    // "Product" joins the warning after "this", but not in the ingredient "egg product".
+    if at > 0 and token.key is "product" | "products" { continue }
+    is_footnote_mark = token.key is "*" | "†" and (at == 0 or token.gap is not :touching)
+    if vocabulary.is_lead_in(token) or is_footnote_mark {
+      start = at
+    } else if token.key is not ":" | "-" | "–" | "!" | "." | "*" {
+      break
+    }
+  }
+
+  start
+}
+
+// This is true of "salt (may contain nuts).", whose warning can be set apart without moving it.
+fn fills_last_brackets(sentence: [Token], depths: [Int], start: Int) -> Bool {
+  if depths[start - 1] > 0 { return false }
+  size = depths[start..].find(0) else return true
+  sentence[start + size..].all(token => token.key is "." | "!")
+}
+
+fn is_set_apart(sentence: [Token], start: Int) -> Bool {
+  before = sentence.get(start - 1) else return true
+  first = sentence[start]
+  starts_line = first.gap is :line_break | :blank_line and first.text[0] is not 'a'..='z'
+  before.key == "." or (starts_line and not before.is_separator())
+}
+
+// Looks for something like "Contains milk" or "Filling:" after a warning that lacks its full stop.
+fn has_new_heading(warning: [Token]) -> Bool {
+  for at in 1..warning.size {
+    before = warning[at - 1]
+    if warning[at].key == "contains" and before.key != "may" { return true }
+    if warning[at].key == ":" and not introduces_list(warning[..at]) { return true }
+  }
+
+  false
+}
+
+// The last word may be a noun, as in "the following allergens".
+fn introduces_list(before_colon: [Token]) -> Bool {
+  [first, last] = before_colon.last_items(2) else return false
+  first.key is "following" | "may" or vocabulary.opens_list(last)
+}

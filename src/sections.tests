@@ -1,0 +1,82 @@
+// Sections are parted by bars, and a warning is between angle brackets.
+fn parts(text: Str) -> Text {
+  found = split(tokens.of_text(text))
+  found
+    .map(section => {
+      wording = tokens.wording(section.tokens)
+      if section.role is :warning { "<{wording}>" } else { wording }
+    })
+    .join("|")
+}
+
+test "each usual wording of a warning is set apart" {
+  warning = each(
+    "May contain nuts, milk.",
+    "MAY ALSO CONTAIN TRACES OF: NUTS",
+    "May-contain: nuts",
+    "Allergy advice: this product may contain nuts (e.g. almonds), incl. pecans, i.e. nuts.",
+    "Warning! Might contain 0.1% nuts!",
+    "Contains traces of nuts.",
+    "**May contain nuts.",
+    "(May contain nuts, milk.)",
+    "Made in a factory that handles: nuts.",
+    "Not suitable for nut allergy sufferers.",
+    "Sliced on the same equipment as cheese.",
+  )
+  expect parts("Flour, vitamin D.{each("", " ", "\n", "\n\n")}{warning}")
+    == "Flour, vitamin D.|<{warning}>"
+}
+
+test "other sentences stay with the ingredients" {
+  text = each(
+    "Milk. Contains milk. Made in Italy, plant 12.",
+    "Tuna packed in oil, plant sterols",
+    "Tuna packed in plant oil, salt",
+    "Tuna packed in a plant oil",
+  )
+  expect parts(text) == text
+}
+
+test "a warning needs no full stop before it" {
+  expect parts("flour, salt, may contain nuts") == "flour, salt,|<may contain nuts>"
+  expect parts("flour, salt*\nMay contain nuts, milk") == "flour, salt*|<May contain nuts, milk>"
+  expect parts("salt (may contain nuts, milk).") == "salt|<(may contain nuts, milk).>"
+  expect parts("salt, egg product\nMay contain nuts") == "salt, egg product|<May contain nuts>"
+  expect parts("vitamin E. May contain nuts, milk") == "vitamin E.|<May contain nuts, milk>"
+}
+
+test "a warning may be wrapped" {
+  expect parts("salt. May contain:\n\nnuts and\nmilk") == "salt.|<May contain: nuts and milk>"
+}
+
+test "ingredients around a warning stay ingredients, in their order" {
+  expect parts("Bread: flour. May contain nuts. filling: egg. May contain fish\n\nSauce: milk")
+    == "Bread: flour.|<May contain nuts.>|filling: egg.|<May contain fish>|Sauce: milk"
+  expect parts("(May contain nuts.) Flour") == "<(May contain nuts.)>|Flour"
+  expect parts("Whey. Contains milk and may contain nuts.")
+    == "Whey.|Contains milk|<and may contain nuts.>"
+}
+
+test "a warning inside an ingredient goes for review" {
+  expect parts(
+    each(
+      "chocolate (sugar, may contain nuts)",
+      "chocolate (may contain nuts), milk",
+      "a (b (may contain nuts))",
+      "a (b. May contain nuts.), c",
+    )
+  ) fails :nested_warning(_)
+}
+
+test "a warning that could swallow an ingredient goes for review" {
+  expect parts(
+    each(
+      "flour, may contain nuts, milk",
+      "flour,\nMay contain nuts,\nmilk",
+      "olives\nmay contain stones, salt",
+      "flour. May contain nuts\nFilling: milk",
+      "flour. May contain nuts, contains milk",
+      "flour. May contain nuts\nAllergens: wheat",
+    )
+  ) fails :unclear_warning_end(_)
+}

@@ -1,0 +1,90 @@
+// The English that statements use around the names of their ingredients.
+import ./tokens { Token }
+
+const warning_openers: List<Text> = [
+  "may contain", "may also contain", "may still contain", "may contains", "might contain",
+  "can contain", "could contain", "may include", "contains traces", "traces of", "not suitable for",
+]
+
+// These make up warnings such as "packed in a bakery that handles nuts".
+const making_verbs: List<Text> = [
+  "made", "produced", "manufactured", "processed", "prepared", "packed", "packaged", "baked",
+  "sliced",
+]
+
+const workplaces: List<Text> = [
+  "facility", "facilities", "factory", "plant", "bakery", "kitchen", "site", "premises",
+  "environment", "area", "equipment", "line", "lines",
+]
+
+const max_words_before_workplace = 4
+
+// These belong to a warning if they come just before it, as in "Allergy advice: this product".
+const lead_ins: List<Text> = [
+  "allergy", "allergen", "allergens", "advice", "information", "statement", "warning", "caution",
+  "please", "note", "this", "these", "our", "product", "products", "it", "is", "are", "was", "has",
+  "been", "also", "and", "but",
+]
+
+// These introduce a list, so a colon after one doesn't begin anything new.
+const list_openers: List<Text> = [
+  "contain", "include", "of", "traces", "following", "handles", "handling", "processes", "uses",
+  "with", "including",
+]
+
+const other_boilerplate: List<Text> = [
+  "ingredient", "ingredients", "contains", "may", "might", "can", "could", "still", "not",
+  "suitable", "for", "in", "on", "a", "an", "the", "same", "shared", "that", "which", "where", "or",
+]
+
+const abbreviations: List<Text> = ["eg", "ie", "inc", "incl", "approx", "min", "max"]
+
+pub fn opens_warning(run: [Token]) -> Bool {
+  warning_openers.any(opener => starts_with(run, opener)) or names_workplace(run)
+}
+
+pub fn is_lead_in(token: Token) -> Bool { lead_ins.has(token.key) }
+
+pub fn opens_list(token: Token) -> Bool { list_openers.has(token.key) }
+
+pub fn is_heading(token: Token) -> Bool { token.key is "ingredient" | "ingredients" }
+
+pub fn is_abbreviation(token: Token) -> Bool { abbreviations.has(token.key) }
+
+// Returns true for a word that could be part of a food's name.
+pub fn may_name_food(token: Token) -> Bool {
+  token.kind is :word
+    and not is_lead_in(token)
+    and not opens_list(token)
+    and not making_verbs.has(token.key)
+    and not workplaces.has(token.key)
+    and not other_boilerplate.has(token.key)
+}
+
+fn starts_with(run: [Token], phrase: Str) -> Bool {
+  var at = 0
+  for word in phrase.words() {
+    if at > 0 and run.get(at) is some(hyphen) and hyphen.key == "-" { at += 1 }
+    token = run.get(at) else return false
+    if token.key != word { return false }
+    at += 1
+  }
+
+  true
+}
+
+fn names_workplace(run: [Token]) -> Bool {
+  [verb, preposition, ..] = run else return false
+  if not (preposition.key is "in" | "on" | "at" and making_verbs.has(verb.key)) { return false }
+  rest = run[2..]
+  for at, token in rest.first_items(max_words_before_workplace + 1) {
+    // Tuna that's "packed in plant oil" has no warning.
+    is_food = token.key == "plant"
+      and rest.get(at + 1) is some(next)
+      and (may_name_food(next) or next.key == "-")
+    if workplaces.has(token.key) and not is_food { return true }
+    if token.kind is not :word and token.key != "-" { break }
+  }
+
+  false
+}
