@@ -2,6 +2,11 @@
 import ./source { Position }
 
 pub type Review =
+  | not_utf8
+  | unprintable(at: Position)
+  | split_word(at: Position)
+  | unseparated_lines(at: Position)
+  | no_ingredients
   | unclosed_bracket(at: Position)
   | unopened_bracket(at: Position)
   | mismatched_bracket(at: Position, opened_at: Position)
@@ -12,6 +17,11 @@ pub type Review =
 
 pub fn Review.message(self) -> Text {
   match self {
+    :not_utf8 => "the statement isn't UTF-8 text"
+    :unprintable(at) => "the character at {at} can't be printed"
+    :split_word(at) => "the hyphen at {at} may split a word across two lines"
+    :unseparated_lines(at) => "there are no commas to show whether {at} starts a new ingredient"
+    :no_ingredients => "the statement has no ingredients"
     :unclosed_bracket(at) => "the bracket at {at} is never closed"
     :unopened_bracket(at) => "the bracket at {at} was never opened"
     :mismatched_bracket(at, opened_at) => "the bracket at {at} doesn't match the one at {opened_at}"

@@ -13,7 +13,9 @@ pub data Character { value: Char, position: Position }
 // kind of line ending becomes one LF.
 pub fn characters(text: Str) -> List<Character> {
   var found = List<Character>(), line = 1, column = 1
-  for written in text.replace("\r\n", "\n").chars {
+
+  // A soft hyphen does show at the end of a line.
+  for written in text.replace("\r\n", "\n").replace("\u{ad}\n", "-\n").chars {
     if unicode.is_default_ignorable(written) and not written.is_unsafe_to_print() { continue }
     value = if written is '\r' | '\u{85}' | '\u{2028}' | '\u{2029}' { '\n' } else { written }
     found.push(Character { value, position: Position { line, column } })

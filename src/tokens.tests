@@ -21,6 +21,8 @@ test "an invisible character doesn't split a word" {
   expect texts("\u{feff}al\u{ad}mond mi\u{200b}lk") == "almond|milk"
 }
 
+test "a soft hyphen shows at the end of a line" { expect texts("\u{ad}\n") == "-" }
+
 test "a token knows its place and the gap before it" {
   found = of_text("é,\u{a0}b \r\n c\r \nd")
   expect found.map(token => "{token.position} {token.gap.name}").join(", ")
@@ -30,7 +32,11 @@ test "a token knows its place and the gap before it" {
 
 test "every visible character is kept, in order" (text: Text) {
   var visible = ""
-  for c in text.chars {
+  for (at, c) in unicode.char_indices(text) {
+    if text[at..].starts_with("\u{ad}\n") or text[at..].starts_with("\u{ad}\r\n") {
+      visible.add("-")
+    }
+
     is_invisible = unicode.is_default_ignorable(c) and not c.is_unsafe_to_print()
     if not c.is_space() and not is_invisible { visible.push_char(c) }
   }

@@ -1,0 +1,47 @@
+import ./samples { sample_table }
+import ./source { Position }
+
+fn allergens_by_role(bytes: [u8]) -> Text {
+  paragraphs = parse(bytes, sample_table())
+  described = paragraphs.map(
+    paragraph => "{paragraph.role.name}: {matching.wording(paragraph.words.filter(word => word.is_allergen()))}"
+  )
+  described.join("|")
+}
+
+test "allergens are found in ingredients and in warnings" {
+  expect allergens_by_role("Cake (egg, cocoa\nbutter, cream). May contain nuts.")
+    == "ingredients: egg cream|warning: nuts"
+}
+
+test "a phrase doesn't reach across a blank line" {
+  expect allergens_by_role("Hot cocoa\n\nButter, salt") == "ingredients: |ingredients: Butter"
+}
+
+test "damaged text goes for review" {
+  expect allergens_by_role(['c', 'r', 0xe8, 'm', 'e']) fails :not_utf8
+  expect allergens_by_role(
+    "mi{each("\u{1b}", "\u{0}", "\u{202e}", "\u{fffd}")}lk"
+  ) fails :unprintable(Position { line: 1, column: 3 })
+}
+
+test "a word that's split across lines goes for review" {
+  expect allergens_by_role(
+    "salt, al{each("-", "\u{ad}")}{each("\n", "\r\n")}monds"
+  ) fails :split_word(Position { line: 1, column: 9 })
+  expect allergens_by_role("egg, mono-\nand diglycerides") == "ingredients: egg"
+}
+
+test "a list with only line breaks between its ingredients goes for review" {
+  expect allergens_by_role("cocoa\nbutter\nMay contain nuts, egg") fails :unseparated_lines(
+    Position { line: 2, column: 1 }
+  )
+  expect allergens_by_role(each("Ingredients\negg", "Filling:\negg", "Cake\n(whole\negg)"))
+    == "ingredients: egg"
+}
+
+test "a statement with no ingredients goes for review" {
+  expect allergens_by_role(
+    each("", " \n", "Ingredients:", "May contain nuts.", "()")
+  ) fails :no_ingredients
+}
