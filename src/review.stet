@@ -4,6 +4,7 @@ import ./source { Position }
 pub type Review =
   | not_utf8
   | unprintable(at: Position)
+  | unknown_markup(at: Position)
   | split_word(at: Position)
   | unseparated_lines(at: Position)
   | no_ingredients
@@ -19,6 +20,7 @@ pub fn Review.message(self) -> Text {
   match self {
     :not_utf8 => "the statement isn't UTF-8 text"
     :unprintable(at) => "the character at {at} can't be printed"
+    :unknown_markup(at) => "the markup at {at} isn't a known emphasis mark"
     :split_word(at) => "the hyphen at {at} may split a word across two lines"
     :unseparated_lines(at) => "there are no commas to show whether {at} starts a new ingredient"
     :no_ingredients => "the statement has no ingredients"

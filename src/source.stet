@@ -7,7 +7,7 @@ pub Position is Shown {
   fn text(self) -> Text { "{@line}:{@column}" }
 }
 
-pub data Character { value: Char, position: Position }
+pub data Character { value: Char, position: Position, is_marked: Bool = false }
 
 // Leaves out invisible characters such as soft hyphens, which could hide an allergen's name. Every
 // kind of line ending becomes one LF.

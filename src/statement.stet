@@ -1,6 +1,7 @@
 // Reads a supplier's statement and finds its allergens.
 import ./allergens { Table }
 import ./brackets
+import ./markup
 import ./matching { Judged }
 import ./review { Review }
 import ./sections { Role }
@@ -14,7 +15,7 @@ pub data Paragraph { role: Role, words: List<Judged> }
 pub fn parse(bytes: [u8], listed: Table) -> List<Paragraph> {
   characters = source.characters(bytes.utf8() else fail Review.not_utf8)
   check_printable(characters)
-  run = tokens.split(characters)
+  run = tokens.split(markup.strip(characters))
   check_words_are_whole(run)
   found = sections.split(run)
   check_ingredients(

@@ -17,6 +17,7 @@ pub data Token {
   kind: Kind,
   gap: Gap,
   position: Position,
+  is_marked: Bool,  // the supplier put emphasis marks around some of it
 }
 
 pub fn Token.is_separator(self) -> Bool { @key == "," or @key == ";" }
@@ -36,8 +37,18 @@ pub fn split(characters: [Character]) -> List<Token> {
     kind = kind_of(first.value)
     end = at + token_size(kind, characters[at..])
     text = source.text_of(characters[at..end])
+    is_marked = characters[at..end].any(character => character.is_marked)
     columns = unicode.display_width(text)
-    found.push(Token { key: key_of(text), text, columns, kind, gap, position: first.position })
+    found.push(Token {
+      key: key_of(text),
+      text,
+      columns,
+      kind,
+      gap,
+      position: first.position,
+      is_marked,
+    })
+
     gap = :touching
     at = end
   }

@@ -1,0 +1,95 @@
+// Reads the supplier's own emphasis marks: tags such as <b>, and pairs of asterisks or underscores.
+import ./review { Review }
+import ./source { Character }
+
+const emphasis_tags: List<Text> = ["b", "strong", "i", "em", "u"]
+const longest_tag = "</strong>".size
+
+// Removes the marks, and sets `is_marked` on what they enclosed.
+pub fn strip(characters: [Character]) -> List<Character> {
+  plain = without_pairs(without_tags(characters))
+
+  // This also keeps a supplier's text from passing for one of the label's own marks.
+  for at, character in plain {
+    if starts_with_markup(plain[at..]) { fail Review.unknown_markup(character.position) }
+  }
+
+  plain
+}
+
+fn without_tags(characters: [Character]) -> List<Character> {
+  var kept = List<Character>(), open_tags = Set<Text>(), at = 0
+  while at < characters.size {
+    if leading_tag(characters[at..]) is some(tag) {
+      if tag.strip_prefix("/") is some(name) {
+        _ = open_tags.swap_remove(name)
+      } else {
+        open_tags.add(tag)
+      }
+
+      at += tag.size + "<>".size
+    } else {
+      kept.push(Character { ..characters[at], is_marked: not open_tags.is_empty() })
+      at += 1
+    }
+  }
+
+  kept
+}
+
+// Returns what's between an emphasis tag's angle brackets.
+fn leading_tag(rest: [Character]) -> Text? {
+  if rest[0].value != '<' { return none }
+  end = try rest.first_items(longest_tag).find_where(character => character.value == '>')
+  tag = source.text_of(rest[1..end]).lower_ascii()
+  if emphasis_tags.has(tag.trim_prefix("/")) { tag } else { none }
+}
+
+// Asterisks also point to footnotes, and those have to stay. So a pair is within one sentence, and
+// a pair of single ones is within one ingredient.
+fn without_pairs(take characters: List<Character>) -> List<Character> {
+  var is_mark = List.filled(characters.size, false), openers = Map<Text, Int>(), at = 0
+  while at < characters.size {
+    c = characters[at].value
+    if c is not '*' | '_' {
+      if c is ',' | ';' { openers.retain((mark, _) => mark.size > 1) }
+      if c.is_space() and at > 0 and characters[at - 1].value == '.' { openers.clear() }
+      at += 1
+      continue
+    }
+
+    var end = at
+    while end < characters.size and characters[end].value == c { end += 1 }
+    mark = source.text_of(characters[at..end])
+    before = characters.get(at - 1)?.value else ' '
+    after = characters.get(end)?.value else ' '
+    may_close = not before.is_space() and (source.is_letter(before) or not source.is_letter(after))
+    if may_close and openers.swap_remove(mark) is some(start) {
+      for inside in start..end {
+        characters[inside].is_marked = true
+        if inside < start + mark.size or inside >= at { is_mark[inside] = true }
+      }
+    } else if source.is_letter(after) {
+      openers[mark] = at
+    }
+
+    at = end
+  }
+
+  var kept = List<Character>()
+  for index, character in characters {
+    if not is_mark[index] { kept.push(character) }
+  }
+
+  kept
+}
+
+// Looks for a tag such as <br>, or an entity such as &egrave;.
+fn starts_with_markup(rest: [Character]) -> Bool {
+  [first, second, ..] = rest else return false
+  if first.value == '<' { return second.value == '/' or source.is_letter(second.value) }
+  if first.value != '&' { return false }
+  size = rest[1..].find_where(next => next.value is not 'a'..='z' | 'A'..='Z' | '0'..='9' | '#')
+    else return false
+  size > 1 and rest[1 + size].value == ';'
+}

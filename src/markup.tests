@@ -1,0 +1,53 @@
+// Shows what was marked between square brackets.
+fn stripped(text: Str) -> Text {
+  runs = strip(source.characters(text)).chunks_by(character => character.is_marked)
+  runs
+    .map(run => if run[0].is_marked { "[{source.text_of(run)}]" } else { source.text_of(run) })
+    .join("")
+}
+
+test "tags and paired marks are emphasis" {
+  word = each(
+    "<b>egg</b>",
+    "<STRONG>egg</strong>",
+    "<u><i>egg</i></u>",
+    "<em>egg</em>",
+    "*egg*",
+    "**egg**",
+    "***egg***",
+    "_egg_",
+    "__egg__",
+  )
+  expect stripped("salt, {word}, ({word})") == "salt, [egg], ([egg])"
+}
+
+test "emphasis may cover part of a word, or several ingredients" {
+  expect stripped("butter**milk**, <b>soy</b>bean") == "butter[milk], [soy]bean"
+  expect stripped("**egg, milk.** Salt") == "[egg, milk.] Salt"
+  expect stripped("oil</b>, <b>egg, salt") == "oil, [egg, salt]"
+}
+
+test "footnotes and other signs are wording" {
+  text = each(
+    "sugar*, cocoa**, oil*. *organic **fair trade",
+    "*sugar,*cocoa, **oil,**rice",
+    "*sugar, cocoa*",
+    "sugar**5%, cocoa**2%",
+    "**Fair trade. Icing: sugar**",
+    "salt <2%, M&M; half & half; <",
+  )
+  expect stripped(text) == text
+}
+
+test "other markup goes for review" {
+  expect stripped(
+    each(
+      "egg<br>milk",
+      "<b class=x>egg</b>",
+      "<<b>b>salt",
+      "<*b*>salt",
+      "cr&egrave;me",
+      "cr&#232;me",
+    )
+  ) fails :unknown_markup(_)
+}
