@@ -3,6 +3,7 @@ import cli
 import io
 import system
 import ./allergens { Table }
+import ./emphasis
 import ./label { Room }
 import ./statement
 
@@ -23,6 +24,7 @@ Options is cli.Cli {
 
 table Outcome  | exit_code: u8 {
   ready        | 0
+  disagrees    | 1
   needs_review | 3
   failed       | 2
 }
@@ -41,25 +43,33 @@ fn read_table(file: cli.File) -> Table? {
   }
 }
 
-fn print_label(file: cli.File?, listed: Table, room: Room) -> Outcome {
+fn process(file: cli.File?, listed: Table, room: Room) -> Outcome {
   name = file?.text() else "stdin"
   bytes = io.reader_or_stdin(file?.path()).read_all() catch e {
     complain("deli-label: {e}")
     return :failed
   }
 
-  text = label.text(statement.parse(bytes, listed), room) catch reason {
+  print_label(name, bytes, listed, room) catch reason {
     complain("{name}: needs review: {reason.message()}")
-    return :needs_review
+    :needs_review
   }
+}
 
-  Console.print(text.trim_suffix("\n"))
-  :ready
+fn print_label(name: Str, bytes: [u8], listed: Table, room: Room) -> Outcome {
+  // A statement that goes for review gets no label, not even a part of one.
+  claim if fails { Console.print never called }
+
+  paragraphs = statement.parse(bytes, listed)
+  disagreements = emphasis.disagreements(paragraphs)
+  for found in disagreements { complain("{name}:{found.position}: {found.message()}") }
+  Console.print(label.text(paragraphs, room).trim_suffix("\n"))
+  if disagreements.is_empty() { :ready } else { :disagrees }
 }
 
 fn main() -> u8 {
   options = cli.read<Options>("deli-label") catch e { return cli.report(e) }
   listed = read_table(options.allergens) else return Outcome.failed.exit_code
   room = Room { width: options.width, lines: options.lines }
-  print_label(options.file, listed, room).exit_code
+  process(options.file, listed, room).exit_code
 }

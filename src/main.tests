@@ -18,6 +18,21 @@ test "a statement comes from a file or from standard input" with scenarios {
   })
 }
 
+test "disagreements are reported, and the label follows the table" with scenarios {
+  with_tool(() => {
+    expect run_command("-a table", input: "COCOA BUTTER, cream,\n**lupin**") == CommandResult {
+      exit_code: 1,
+      stdout: "COCOA BUTTER, <b>cream</b>, lupin\n",
+      stderr: """
+        stdin:1:1: "COCOA BUTTER" is emphasized by the supplier, but is an exception in the table
+        stdin:1:15: "cream" is not emphasized by the supplier, but is milk in the table
+        stdin:2:3: "lupin" is emphasized by the supplier, but is not in the table
+
+        """,
+    }
+  })
+}
+
 test "a statement that needs review gets no label" with scenarios {
   with_tool(() => {
     expect run_command("-a table", input: "ham (pork") == CommandResult {
@@ -64,15 +79,11 @@ test "damaged input doesn't crash or hang the program" (changes: List<(u16, u8?)
     if new_byte is some(byte) { input[index] = byte } else { input.truncate(index + 1) }
   }
 
-  _ = tasks.isolated(
-    limits: tasks.Limits { cpu: :total(1s), memory: 1 << 28 },
-    () => label.text(statement.parse(input, sample_table()), Room {
-      width: 20,
-      lines: none,
-    }) catch reason {
-      reason.message()
-    },
-  )
+  tasks.isolated(limits: tasks.Limits { cpu: :total(1s), memory: 1 << 28 }, () => {
+    paragraphs = statement.parse(input, sample_table()) catch _ { return }
+    _ = emphasis.disagreements(paragraphs)
+    _ = label.text(paragraphs, Room { width: 20, lines: none }) catch _ { return }
+  })
 }
 
 test "a reader that goes away ends the tool with 141" with scenarios {
