@@ -1,6 +1,7 @@
-// The command: reads the table and a statement, and prints the label.
+// The command: reads the table and the statements, and prints their labels.
 import cli
 import io
+import printf
 import system
 import ./allergens { Table }
 import ./emphasis
@@ -9,19 +10,20 @@ import ./statement
 
 // Marks the allergens in a supplier's ingredient statement, and wraps it for a scale's label.
 data Options {
-  file: cli.File?,          // the statement, or else standard input
+  files: List<cli.File>,    // one statement in each, or else standard input
   allergens: cli.File,      // the store's table of phrases and exceptions
   width: label.Count = 40,  // how many columns the label has
   lines: label.Count?,      // how many lines the label holds
 }
 
 Options is cli.Cli {
-  file as "STATEMENT",
+  files as "STATEMENT",
   allergens as "-a --allergens TABLE",
   width as "-w --width",
   lines as "-l --lines"
 }
 
+// A run exits with the code of its worst outcome, and these go from best to worst.
 table Outcome  | exit_code: u8 {
   ready        | 0
   disagrees    | 1
@@ -71,5 +73,18 @@ fn main() -> u8 {
   options = cli.read<Options>("deli-label") catch e { return cli.report(e) }
   listed = read_table(options.allergens) else return Outcome.failed.exit_code
   room = Room { width: options.width, lines: options.lines }
-  process(options.file, listed, room).exit_code
+  if options.files.is_empty() { return process(none, listed, room).exit_code }
+
+  var worst = Outcome.ready
+  for at, file in options.files {
+    if at > 0 { Console.print("") }
+    if options.files.size > 1 {
+      Console.print("==> {printf.replace_control_chars(file.text())} <==")
+    }
+
+    outcome = process(file, listed, room)
+    if Int(outcome) > Int(worst) { worst = outcome }
+  }
+
+  worst.exit_code
 }

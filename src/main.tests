@@ -52,6 +52,26 @@ test "a statement that needs review gets no label" with scenarios {
   })
 }
 
+test "a batch carries on past a bad statement, and exits with its worst outcome" with scenarios {
+  with_tool(() => {
+    scenarios.write_file("ham", "pork)")
+    scenarios.write_file("flan", "egg")
+    expect run_command("-a table ham flan bar") == CommandResult {
+      exit_code: 3,
+      stdout: "==> ham <==\n\n==> flan <==\n<b>egg</b>\n\n==> bar <==\n{bar_label}",
+      stderr: """
+        ham: needs review: the bracket at 1:5 was never opened
+        flan:1:1: "egg" is not emphasized by the supplier, but is egg in the table
+
+        """,
+    }
+
+    expect run_command("-a table flan bar").exit_code == 1
+    unread = run_command("-a table x ham bar")
+    expect unread.exit_code == 2 and unread.stdout.ends_with(bar_label)
+  })
+}
+
 test "a bad file or option exits with 2" with scenarios {
   with_tool(() => {
     missing = CommandResult { exit_code: 2, stderr: "deli-label: \"x\": no such file or folder\n" }
