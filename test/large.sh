@@ -1,0 +1,28 @@
+#!/bin/sh
+# Runs the built program, $PROGRAM, on statements and a table far larger than any real ones.
+set -eu
+
+repeat() { awk -v count="$1" -v text="$2" 'BEGIN { for (i = 0; i < count; i++) printf "%s", text }'; }
+
+# Checks that the label for a statement has all of its wording, on lines that fit.
+expect_whole() {
+  "$PROGRAM" -a table -w "$2" "$1" > label
+  sed 's/<b>//g; s/<\/b>//g' label > plain
+  awk -v width="$2" 'length($0) > width { exit 1 }' plain
+  tr -d ' \n' < "$1" > expected
+  tr -d ' \n' < plain | cmp - expected
+}
+
+printf 'milk: butter\nexcept: cocoa butter\n' > table
+awk 'BEGIN { for (i = 0; i < 20000; i++) print "additive: E" i }' >> table
+
+{ repeat 25000 'chocolate 5% (cocoa butter, MILK), salt, '; echo 'oil. May contain MILK.'; } > long
+expect_whole long 32
+[ "$(grep -o '<b>' label | wc -l)" -eq 25001 ]
+
+{ repeat 100000 'mix ('; printf MILK; repeat 100000 ')'; } > deep
+expect_whole deep 200000
+
+repeat 30000 'Salt. May contain MILK. ' > warnings
+expect_whole warnings 80
+[ "$(wc -l < label)" -eq 60000 ]
