@@ -13,3 +13,35 @@
 4. A may-contain warning never shares a line with the ingredients.
 5. A statement with unbalanced brackets goes for review, and gets no label.
 6. Wherever the supplier's emphasis disagrees with the table, I'm told.
+
+## Other rules
+Wording
+- A label adds no words, not even "Ingredients:". Percentages are kept as written, and aren't added up.
+- Only the supplier's emphasis marks, invisible characters and extra white space are removed.
+- A line break is read as a space, even inside a phrase such as cocoa butter. A blank line starts a new line, except inside brackets or beside a comma, a semicolon or a colon.
+- Lines break at spaces, before an opening bracket, and after a comma, semicolon, colon, hyphen or slash. Punctuation stays with its word.
+
+The table
+- An allergen's name is one of its phrases. A phrase may belong to several allergens.
+- A phrase doesn't match across punctuation that it lacks, so "cocoa, butter" has dairy in it.
+- A number or an apostrophe counts as a word in a phrase's length, and E220, E 220 and E-220 are the same.
+- A plural adds -s, or -es after s, x, z, ch or sh, or turns a consonant's -y into -ies. One that the table lists keeps its own meaning.
+- A table is refused if it has no allergens, has a phrase as both allergen and exception, or has a phrase with quotes, a wildcard or the like.
+
+Warnings
+- A warning starts with "may contain", "traces of", "not suitable for", "made in a factory" or a like wording in src/vocabulary.stet, along with a lead-in such as "Allergy advice: this product". It ends with its sentence.
+- Its allergens are marked and compared too. "Contains milk" isn't a warning.
+- Brackets that hold only a warning and end a sentence are a warning. Any other warning in brackets goes for review.
+- So does a warning with unclear bounds: "flour, may contain nuts, milk", "nuts may be present", one that runs into "Contains" or a heading, or one with only a line break between two foods.
+
+The supplier's emphasis
+- It's the tags b, strong, i, em and u, paired asterisks or underscores, or two capitals in a row, so an acronym is reported too. Footnote asterisks stay on the label.
+- Capitals don't count when all the ingredients are in capitals, unless they're all allergens.
+- It's compared word by word. Emphasis on words such as "Ingredients" and "may contain" isn't reported.
+- A disagreement doesn't hold the label back. The table decides the marks.
+
+These also go for review
+- A word that's wider than the label.
+- A statement with no ingredients, or whose ingredients are on several lines with no commas.
+- A word that's hyphenated across two lines, since it could be an allergen.
+- Text that isn't UTF-8, or has control characters or HTML other than those tags.

@@ -12,7 +12,7 @@ pub type Review =
   | unopened_bracket(at: Position)
   | mismatched_bracket(at: Position, opened_at: Position)
   | nested_warning(at: Position)
-  | unclear_warning_end(at: Position)
+  | unclear_warning(at: Position)
   | too_wide(at: Position, width: Int)
   | too_long(needed: Int, lines: Int)
 
@@ -28,7 +28,7 @@ pub fn Review.message(self) -> Text {
     :unopened_bracket(at) => "the bracket at {at} was never opened"
     :mismatched_bracket(at, opened_at) => "the bracket at {at} doesn't match the one at {opened_at}"
     :nested_warning(at) => "the warning at {at} is inside an ingredient's brackets"
-    :unclear_warning_end(at) => "the warning at {at} may run on into ingredients"
+    :unclear_warning(at) => "the warning at {at} can't be told apart from the ingredients"
     :too_wide(at, width) => "the word at {at} doesn't fit in {width.with_noun("column", "columns")}"
     :too_long(needed, lines) => "it takes {needed} lines, and the label holds {lines}"
   }

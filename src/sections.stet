@@ -51,6 +51,7 @@ fn section_starts(run: [Token], depths: [Int]) -> Map<Int, Role> {
 fn ends_sentence(before: [Token], next: Token) -> Bool {
   last = before[before.size - 1]
   if next.key is "." | "!" | "," | ";" | ":" { return false }
+  if next.kind is :number and next.gap is :touching { return false }  // as in ".5%"
   if next.gap is :blank_line { return last.key is not "," | ";" | ":" }
   ends_with_stop(if last.kind is :close(_) { before[..before.size - 1] } else { before })
 }
@@ -75,12 +76,12 @@ fn find_warning(sentence: [Token], depths: [Int]) -> Int? {
     fail Review.nested_warning(position)
   }
 
-  if has_new_heading(sentence[opener_at..]) { fail Review.unclear_warning_end(position) }
+  if may_run_on(sentence[opener_at..]) { fail Review.unclear_warning(position) }
   if is_nested { return start - 1 }
 
   // In "flour, may contain nuts, milk", the milk could be of either kind.
   if not is_set_apart(sentence, start) and sentence[start..].any(token => token.is_separator()) {
-    fail Review.unclear_warning_end(position)
+    fail Review.unclear_warning(position)
   }
 
   start
@@ -89,6 +90,9 @@ fn find_warning(sentence: [Token], depths: [Int]) -> Int? {
 fn find_opener(sentence: [Token]) -> Int? {
   for at in 0..sentence.size {
     if vocabulary.opens_warning(sentence[at..]) { return at }
+    if vocabulary.closes_warning(sentence[at..]) {
+      fail Review.unclear_warning(sentence[at].position)
+    }
   }
 
   none
@@ -121,13 +125,19 @@ fn is_set_apart(sentence: [Token], start: Int) -> Bool {
   before = sentence.get(start - 1) else return true
   first = sentence[start]
   starts_line = first.gap is :line_break | :blank_line and first.text[0] is not 'a'..='z'
-  before.key == "." or (starts_line and not before.is_separator())
+  before.key == "." or first.key is "this" | "these" or (starts_line and not before.is_separator())
 }
 
-// Looks for something like "Contains milk" or "Filling:" after a warning that lacks its full stop.
-fn has_new_heading(warning: [Token]) -> Bool {
+// Looks for signs that a warning lacks its full stop: something like "Contains milk" or "Filling:",
+// or two foods with only a line break between them.
+fn may_run_on(warning: [Token]) -> Bool {
   for at in 1..warning.size {
     before = warning[at - 1]
+    follows_food = vocabulary.may_name_food(before) or before.kind is :close(_)
+    if follows_food and warning[at].gap is :line_break and vocabulary.may_name_food(warning[at]) {
+      return true
+    }
+
     if warning[at].key == "contains" and before.key != "may" { return true }
     if warning[at].key == ":" and not introduces_list(warning[..at]) { return true }
   }
@@ -137,6 +147,6 @@ fn has_new_heading(warning: [Token]) -> Bool {
 
 // The last word may be a noun, as in "the following allergens".
 fn introduces_list(before_colon: [Token]) -> Bool {
-  [first, last] = before_colon.last_items(2) else return false
-  first.key is "following" | "may" or vocabulary.opens_list(last)
+  ending = before_colon.last_items(2)
+  ending[0].key is "following" | "may" or vocabulary.opens_list(ending[ending.size - 1])
 }

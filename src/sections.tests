@@ -17,6 +17,9 @@ test "each usual wording of a warning is set apart" {
     "Allergy advice: this product may contain nuts (e.g. almonds), incl. pecans, i.e. nuts.",
     "Warning! Might contain 0.1% nuts!",
     "Contains traces of nuts.",
+    "Possible traces of nuts.",
+    "Traces: nuts, soy.",
+    "May contain .1% nuts.",
     "**May contain nuts.",
     "(May contain nuts, milk.)",
     "Made in a factory that handles: nuts.",
@@ -42,6 +45,8 @@ test "a warning needs no full stop before it" {
   expect parts("flour, salt*\nMay contain nuts, milk") == "flour, salt*|<May contain nuts, milk>"
   expect parts("salt (may contain nuts, milk).") == "salt|<(may contain nuts, milk).>"
   expect parts("salt, egg product\nMay contain nuts") == "salt, egg product|<May contain nuts>"
+  expect parts("Oil. Sadly, this product may contain nuts, soy")
+    == "Oil.|Sadly,|<this product may contain nuts, soy>"
   expect parts("vitamin E. May contain nuts, milk") == "vitamin E.|<May contain nuts, milk>"
 }
 
@@ -72,11 +77,13 @@ test "a warning that could swallow an ingredient goes for review" {
   expect parts(
     each(
       "flour, may contain nuts, milk",
+      "flour. May contain nuts\negg, oil",
+      "flour, egg, nuts may be present",
       "flour,\nMay contain nuts,\nmilk",
       "olives\nmay contain stones, salt",
       "flour. May contain nuts\nFilling: milk",
       "flour. May contain nuts, contains milk",
       "flour. May contain nuts\nAllergens: wheat",
     )
-  ) fails :unclear_warning_end(_)
+  ) fails :unclear_warning(_)
 }

@@ -3,7 +3,8 @@ import ./tokens { Token }
 
 const warning_openers: List<Text> = [
   "may contain", "may also contain", "may still contain", "may contains", "might contain",
-  "can contain", "could contain", "may include", "contains traces", "traces of", "not suitable for",
+  "can contain", "could contain", "may include", "contains traces", "traces of", "traces :",
+  "not suitable for",
 ]
 
 // These make up warnings such as "packed in a bakery that handles nuts".
@@ -23,7 +24,7 @@ const max_words_before_workplace = 4
 const lead_ins: List<Text> = [
   "allergy", "allergen", "allergens", "advice", "information", "statement", "warning", "caution",
   "please", "note", "this", "these", "our", "product", "products", "it", "is", "are", "was", "has",
-  "been", "also", "and", "but",
+  "been", "also", "and", "but", "possible",
 ]
 
 // These introduce a list, so a colon after one doesn't begin anything new.
@@ -41,6 +42,11 @@ const abbreviations: List<Text> = ["eg", "ie", "inc", "incl", "approx", "min", "
 
 pub fn opens_warning(run: [Token]) -> Bool {
   warning_openers.any(opener => starts_with(run, opener)) or names_workplace(run)
+}
+
+// Such a warning names its allergens first, as in "nuts may be present".
+pub fn closes_warning(run: [Token]) -> Bool {
+  starts_with(run, "may be present") or starts_with(run, "may also be present")
 }
 
 pub fn is_lead_in(token: Token) -> Bool { lead_ins.has(token.key) }
