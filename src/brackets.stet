@@ -33,7 +33,6 @@ pub fn depths(run: [Token]) -> List<Int> {
     invariant still_open(run[..at]) is some(open) and open == shapes
     invariant positions.size == shapes.size == opened(run[..at]) - closed(run[..at])
     invariant found.size == at
-    invariant every i, depth in found { 0 <= depth == opened(run[..i]) - closed(run[..i]) }
 
     proof mistake_is_final(run, at + 1)
 

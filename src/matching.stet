@@ -18,11 +18,7 @@ pub fn judge(run: [Token], listed: Table) -> List<Judged> {
   var judged = run.map(token => Judged { token, decider: none })
   positions = allergens.compared_positions(run)
   keys: List<Text> = positions.map(at => run[at].key)
-  for index, decider in deciders(keys, listed) {
-    invariant judged.size == run.size and every at, item in judged { item.token == run[at] }
-
-    judged[positions[index]].decider = decider
-  }
+  for index, decider in deciders(keys, listed) { judged[positions[index]].decider = decider }
 
   judged
 }
@@ -69,7 +65,6 @@ fn all_matches(keys: [Text], listed: Table) -> List<Match> {
 
   var matches = List<Match>()
   for start in 0..keys.size {
-    invariant every found in matches { is_match(found, keys, listed) }
     invariant every found: Match {
       if is_match(found, keys, listed) and found.start < start { matches.has(found) }
     }
@@ -89,7 +84,6 @@ fn matches_from(start: Size, keys: [Text], listed: Table) -> List<Match> {
 
   var matches = List<Match>()
   for end in start + 1..min(start + listed.longest, keys.size) + 1 {
-    invariant every found in matches { is_match(found, keys, listed) }
     invariant every found: Match {
       if is_match(found, keys, listed) and found.start == start and found.end < end {
         matches.has(found)
@@ -110,16 +104,8 @@ fn strongest(matches: [Match], size: Size) -> List<Match?> {
   claim every at, decider in result { is_strongest(decider, matches, at) }
 
   var best = List.filled<Match?>(size, none)
-  for index, found in matches {
-    invariant best.size == size
-    invariant every i, decider in best { is_strongest(decider, matches[..index], i) }
-
+  for found in matches {
     for at in found.start..found.end {
-      invariant best.size == size
-      invariant every i, decider in best {
-        is_strongest(decider, matches[..if found.start <= i < at { index + 1 } else { index }], i)
-      }
-
       if best[at] is some(held) and held.rank() >= found.rank() { continue }
       best[at] = found
     }

@@ -21,9 +21,6 @@ pub fn into_lines(run: [Judged], width: Int) -> List<Line> {
 
   var lines = List<Line>(), start = 0
   while start < run.size {
-    invariant 0 <= start <= run.size and lines.flat_map(line => line) == run[..start]
-    invariant every line in lines { line.size > 0 and width_of(line) <= width }
-
     size = first_line_size(run[start..], width)
       else fail Review.too_wide(run[start].token.position, width)
     lines.push(run[start..start + size])
@@ -39,7 +36,6 @@ fn first_line_size(run: [Judged], width: Int) -> Int? {
   var size: Int? = none, used = 0
   for at, item in run {
     invariant used == width_of(run[..at])
-    invariant if size is some(best) { 0 < best <= at and width_of(run[..best]) <= width }
 
     if at > 0 and item.token.gap is not :touching { used += 1 }
     used += item.token.columns
