@@ -44,9 +44,9 @@ These hold once a statement has been split into words and punctuation:
 - The bracket check passes exactly when the brackets balance, and nothing is split into ingredients and warnings unless it passes.
 - Setting warnings apart, looking words up and wrapping each keep every word, in order.
 - Of the table's phrases that cover a word, the longest decides it. None is overlooked, and an exception hides an allergen only if it's longer.
-- The lines that are laid out fit the label's width and length, and what was recognized as a warning has lines of its own.
-- Nothing of a label is printed for a statement that goes for review.
+- The lines that are laid out fit the label's width and length, and each section, whether ingredients or a warning, has lines of its own.
+- The step that prints a label is never reached for a statement that goes for review.
 
 ## What's only tested
 
-Reading the table; splitting text into words, and measuring them; ignoring capitals, accents and hyphens; recognizing where a warning starts and ends; reading and comparing the supplier's emphasis; taking the fewest lines, so that a label that could fit isn't refused; joining the steps, and writing the lines out with their marks. Indexes and arithmetic are checked at run time.
+Reading the table; splitting text into words, and measuring them; ignoring capitals, accents and hyphens; carrying each phrase's decision back to the words as written; cutting sections where a warning starts and ends; reading and comparing the supplier's emphasis; taking the fewest lines, so that a label that could fit isn't refused; joining the steps, and writing the lines out with their marks. Indexes and arithmetic are checked at run time.
