@@ -53,16 +53,24 @@ fn ends_sentence(before: [Token], next: Token) -> Bool {
   if next.key is "." | "!" | "," | ";" | ":" { return false }
   if next.kind is :number and next.gap is :touching { return false }  // as in ".5%"
   if next.gap is :blank_line { return last.key is not "," | ";" | ":" }
-  ends_with_stop(if last.kind is :close(_) { before[..before.size - 1] } else { before })
-}
-
-fn ends_with_stop(run: [Token]) -> Bool {
-  [word, stop] = run.last_items(2) else return false
+  stopped = up_to_stop(before) else return false
+  word = stopped[stopped.size - 1]
+  if (word.key == "e" and next.key == "g") or (word.key == "i" and next.key == "e") { return false }
 
   // Neither "e.g." nor "i.e." ends a sentence, and nor does "Warning!".
-  stop.key is "." | "!"
-    and word.key is not "e" | "g" | "i" | "warning" | "caution"
+  not ends_with_latin(stopped)
+    and word.key is not "warning" | "caution"
     and not vocabulary.is_abbreviation(word)
+}
+
+// If these tokens end with a stop, or a stop and a bracket, returns those before it.
+fn up_to_stop(run: [Token]) -> [Token]? {
+  size = run.size - if run[run.size - 1].kind is :close(_) { 2 } else { 1 }
+  if size > 0 and run[size].key is "." | "!" { run[..size] } else { none }
+}
+
+fn ends_with_latin(run: [Token]) -> Bool {
+  run.last_items(3).map(token => token.key).join("") is "e.g" | "i.e"
 }
 
 // Returns where the sentence's warning starts. Fails if an ingredient could be taken for part of
@@ -129,7 +137,7 @@ fn is_set_apart(sentence: [Token], start: Int) -> Bool {
 }
 
 // Looks for signs that a warning lacks its full stop: something like "Contains milk" or "Filling:",
-// or two foods with only a line break between them.
+// two foods with only a line break between them, or a stop that an abbreviation may have taken.
 fn may_run_on(warning: [Token]) -> Bool {
   for at in 1..warning.size {
     before = warning[at - 1]
@@ -140,9 +148,19 @@ fn may_run_on(warning: [Token]) -> Bool {
 
     if warning[at].key == "contains" and before.key != "may" { return true }
     if warning[at].key == ":" and not introduces_list(warning[..at]) { return true }
+    if has_doubtful_stop(warning[..at], warning[at]) { return true }
   }
 
   false
+}
+
+// These words can come last in a sentence, as in "1% max. Sugar", which "incl." and "e.g." can't.
+fn has_doubtful_stop(before: [Token], next: Token) -> Bool {
+  stopped = up_to_stop(before) else return false
+  if next.kind is not :word or ends_with_latin(stopped) { return false }
+  word = stopped[stopped.size - 1]
+  word.key is "g" | "min" | "max" | "warning" | "caution"
+    or (word.key == "inc" and next.text[0] is not 'a'..='z')
 }
 
 // The last word may be a noun, as in "the following allergens".

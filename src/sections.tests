@@ -62,6 +62,26 @@ test "ingredients around a warning stay ingredients, in their order" {
     == "Whey.|Contains milk|<and may contain nuts.>"
 }
 
+test "a single letter can end a warning" {
+  expect parts("Oil. May contain vitamin E. Sugar, milk")
+    == "Oil.|<May contain vitamin E.>|Sugar, milk"
+  expect parts("Oil. Made on line I. sugar") == "Oil.|<Made on line I.>|sugar"
+}
+
+test "a warning goes for review if an abbreviation's stop may also end it" {
+  ending = each(
+    "nuts 1% max.",
+    "nuts (1% min.)",
+    "nuts 2 g.",
+    "nuts from Acme Inc.",
+    "nuts, so use caution!",
+  )
+  expect parts("Oil. May contain {ending} Sugar, milk") fails :unclear_warning(_)
+  warning =
+    each("May contain nuts inc. pecans", "May contain max. 1% nuts", "MAY CONTAIN E.G. NUTS")
+  expect parts("Oil. {warning}") == "Oil.|<{warning}>"
+}
+
 test "a warning inside an ingredient goes for review" {
   expect parts(
     each(

@@ -1,6 +1,8 @@
 // The characters of a text, each with the place where a person would find it.
 import unicode
 
+const soft_hyphen = '\u{ad}'
+
 pub data Position { line: Int, column: Int }
 
 pub Position is Shown {
@@ -9,15 +11,11 @@ pub Position is Shown {
 
 pub data Character { value: Char, position: Position, is_marked: Bool = false }
 
-// Leaves out invisible characters such as soft hyphens, which could hide an allergen's name. Every
-// kind of line ending becomes one LF.
 pub fn characters(text: Str) -> List<Character> {
+  written = text.char_list()
   var found = List<Character>(), line = 1, column = 1
-
-  // A soft hyphen does show at the end of a line.
-  for written in text.replace("\r\n", "\n").replace("\u{ad}\n", "-\n").chars {
-    if unicode.is_default_ignorable(written) and not written.is_unsafe_to_print() { continue }
-    value = if written is '\r' | '\u{85}' | '\u{2028}' | '\u{2029}' { '\n' } else { written }
+  for at, c in written {
+    value = shown(c, written[at + 1..]) else continue
     found.push(Character { value, position: Position { line, column } })
     if value == '\n' {
       line += 1
@@ -28,6 +26,21 @@ pub fn characters(text: Str) -> List<Character> {
   }
 
   found
+}
+
+// Leaves out invisible characters, which could hide an allergen's name, though a soft hyphen does
+// show at the end of a line. Every kind of line ending becomes one LF.
+fn shown(c: Char, after: [Char]) -> Char? {
+  if c == '\r' and after.first() == '\n' { return none }
+  if ends_line(c) { return '\n' }
+  if c == soft_hyphen and is_at_line_end(after) { return '-' }
+  if unicode.is_default_ignorable(c) and not c.is_unsafe_to_print() { none } else { c }
+}
+
+fn ends_line(c: Char) -> Bool { c is '\n'..='\r' | '\u{85}' | '\u{2028}' | '\u{2029}' }
+
+fn is_at_line_end(rest: [Char]) -> Bool {
+  rest.first_where(c => ends_line(c) or not c.is_space()) is some(next) and ends_line(next)
 }
 
 // An accent counts as a letter. A raised letter doesn't, since it points to a footnote.

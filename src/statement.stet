@@ -43,7 +43,8 @@ fn check_words_are_whole(run: [Token]) {
   for at in 2..run.size {
     hyphen = run[at - 1]
     ends_word = hyphen.key == "-" and hyphen.gap is :touching and run[at - 2].kind is :word
-    if ends_word and run[at].gap is :line_break and run[at].kind is :word and run[at].key != "and" {
+    starts_line = run[at].gap is :line_break | :blank_line
+    if ends_word and starts_line and run[at].kind is :word and run[at].key != "and" {
       fail Review.split_word(hyphen.position)
     }
   }

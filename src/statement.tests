@@ -26,9 +26,10 @@ test "damaged text goes for review" {
 }
 
 test "a word that's split across lines goes for review" {
-  expect allergens_by_role(
-    "salt, al{each("-", "\u{ad}")}{each("\n", "\r\n")}monds"
-  ) fails :split_word(Position { line: 1, column: 9 })
+  line_end = each("\n", "\r\n", "\r", " \n", "\n\n", "\u{b}", "\u{c}", "\u{85}", "\u{2028}")
+  expect allergens_by_role("salt, al{each("-", "\u{ad}")}{line_end}monds") fails :split_word(
+    Position { line: 1, column: 9 }
+  )
   expect allergens_by_role("egg, mono-\nand diglycerides") == "ingredients: egg"
 }
 

@@ -33,8 +33,15 @@ test "a token knows its place and the gap before it" {
 test "every visible character is kept, in order" (text: Text) {
   var visible = ""
   for (at, c) in unicode.char_indices(text) {
-    if text[at..].starts_with("\u{ad}\n") or text[at..].starts_with("\u{ad}\r\n") {
-      visible.add("-")
+    if c == '\u{ad}' {
+      for next in text[at + c.utf8_size()..].chars {
+        if "\n\u{b}\u{c}\r\u{85}\u{2028}\u{2029}".contains("{next}") {
+          visible.add("-")
+          break
+        }
+
+        if not next.is_space() { break }
+      }
     }
 
     is_invisible = unicode.is_default_ignorable(c) and not c.is_unsafe_to_print()

@@ -38,7 +38,7 @@ const other_boilerplate: List<Text> = [
   "suitable", "for", "in", "on", "a", "an", "the", "same", "shared", "that", "which", "where", "or",
 ]
 
-const abbreviations: List<Text> = ["eg", "ie", "inc", "incl", "approx", "min", "max"]
+const abbreviations: List<Text> = ["eg", "ie", "inc", "incl", "approx", "min", "max", "g"]
 
 pub fn opens_warning(run: [Token]) -> Bool {
   warning_openers.any(opener => starts_with(run, opener)) or names_workplace(run)
