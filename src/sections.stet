@@ -33,7 +33,7 @@ fn section_starts(run: [Token], depths: [Int]) -> Map<Int, Role> {
   var starts = Map<Int, Role>(), start = 0
   for end in 1..=run.size {
     if end < run.size and (depths[end] > 0 or not ends_sentence(run[..end], run[end])) { continue }
-    warning_at = find_warning(run[start..end], depths[start..end])
+    warning_at = find_warning(run[start..], depths[start..end])
 
     // Words before a warning in its sentence could be of either kind, so they get their own line.
     if warning_at is not none or run[start].gap is :blank_line { starts[start] = :ingredients }
@@ -73,10 +73,11 @@ fn ends_with_latin(run: [Token]) -> Bool {
   run.last_items(3).map(token => token.key).join("") is "e.g" | "i.e"
 }
 
-// Returns where the sentence's warning starts. Fails if an ingredient could be taken for part of
-// it.
-fn find_warning(sentence: [Token], depths: [Int]) -> Int? {
-  opener_at = try find_opener(sentence)
+// Returns where a warning starts in the first sentence of `rest`, whose depths are given. Fails if
+// an ingredient could be taken for part of the warning, or a part of the warning for an ingredient.
+fn find_warning(rest: [Token], depths: [Int]) -> Int? {
+  sentence = rest[..depths.size]
+  opener_at = try find_opener(rest, sentence.size)
   position = sentence[opener_at].position
   start = lead_in_start(sentence, opener_at)
   is_nested = depths[start] > 0
@@ -84,7 +85,8 @@ fn find_warning(sentence: [Token], depths: [Int]) -> Int? {
     fail Review.nested_warning(position)
   }
 
-  if may_run_on(sentence[opener_at..]) { fail Review.unclear_warning(position) }
+  is_cut_short = sentence.size < rest.size and vocabulary.needs_more(sentence[sentence.size - 1])
+  if is_cut_short or may_run_on(sentence[opener_at..]) { fail Review.unclear_warning(position) }
   if is_nested { return start - 1 }
 
   // In "flour, may contain nuts, milk", the milk could be of either kind.
@@ -95,11 +97,13 @@ fn find_warning(sentence: [Token], depths: [Int]) -> Int? {
   start
 }
 
-fn find_opener(sentence: [Token]) -> Int? {
-  for at in 0..sentence.size {
-    if vocabulary.opens_warning(sentence[at..]) { return at }
-    if vocabulary.closes_warning(sentence[at..]) {
-      fail Review.unclear_warning(sentence[at].position)
+// This looks past the end of the sentence, since a blank line could part "may" from "contain".
+fn find_opener(rest: [Token], sentence_size: Int) -> Int? {
+  for at in 0..sentence_size {
+    opens = vocabulary.opens_warning(rest[at..])
+    if opens and vocabulary.opens_warning(rest[at..sentence_size]) { return at }
+    if opens or vocabulary.closes_warning(rest[at..]) {
+      fail Review.unclear_warning(rest[at].position)
     }
   }
 

@@ -82,6 +82,19 @@ test "a warning goes for review if an abbreviation's stop may also end it" {
   expect parts("Oil. {warning}") == "Oil.|<{warning}>"
 }
 
+test "a warning that a blank line cuts in two goes for review" {
+  expect parts(
+    each(
+      "salt, may\n\ncontain nuts",
+      "salt. May contain\n\nnuts. Sugar",
+      "salt. May contain nuts and\n\nmilk. Sugar",
+      "salt. Made in a\n\nfactory that handles nuts",
+      "salt, nuts may be\n\npresent",
+    )
+  ) fails :unclear_warning(_)
+  expect parts("Oil. Made in a nut plant\n\nSugar") == "Oil.|<Made in a nut plant>|Sugar"
+}
+
 test "a warning inside an ingredient goes for review" {
   expect parts(
     each(

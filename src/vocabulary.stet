@@ -53,6 +53,9 @@ pub fn is_lead_in(token: Token) -> Bool { lead_ins.has(token.key) }
 
 pub fn opens_list(token: Token) -> Bool { list_openers.has(token.key) }
 
+// A warning that ends with one of these has been cut short.
+pub fn needs_more(token: Token) -> Bool { opens_list(token) or token.key is "and" | "or" | "&" }
+
 pub fn is_heading(token: Token) -> Bool { token.key is "ingredient" | "ingredients" }
 
 pub fn is_abbreviation(token: Token) -> Bool { abbreviations.has(token.key) }
@@ -87,6 +90,7 @@ fn names_workplace(run: [Token]) -> Bool {
     // Tuna that's "packed in plant oil" has no warning.
     is_food = token.key == "plant"
       and rest.get(at + 1) is some(next)
+      and next.gap is not :blank_line
       and (may_name_food(next) or next.key == "-")
     if workplaces.has(token.key) and not is_food { return true }
     if token.kind is not :word and token.key != "-" { break }
