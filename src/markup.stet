@@ -63,6 +63,13 @@ fn without_pairs(take characters: List<Character>) -> List<Character> {
     mark = source.text_of(characters[at..end])
     before = characters.get(at - 1)?.value else ' '
     after = characters.get(end)?.value else ' '
+
+    // In "skimmed_milk_powder", taking the marks out would run three words into one.
+    if mark.size == 1 and source.is_letter(before) and source.is_letter(after) {
+      at = end
+      continue
+    }
+
     may_close = not before.is_space() and (source.is_letter(before) or not source.is_letter(after))
     if may_close and openers.swap_remove(mark) is some(start) {
       for inside in start..end {

@@ -39,6 +39,12 @@ test "footnotes and other signs are wording" {
   expect stripped(text) == text
 }
 
+test "a single mark between two letters keeps their words apart" {
+  text = each("skimmed_milk_powder", "salt*milk*sugar", "sugar*milk*")
+  expect stripped(text) == text
+  expect stripped("_skimmed_milk_") == "[skimmed_milk]"
+}
+
 test "other markup goes for review" {
   expect stripped(
     each(
