@@ -37,7 +37,7 @@ Warnings
 The supplier's emphasis
 - It's the tags b, strong, i, em and u, paired asterisks or underscores, or two capitals in a row, so an acronym is reported too. Footnote asterisks stay on the label, and so does a single mark between two letters, as in skimmed_milk_powder.
 - Capitals don't count when all the ingredients are in capitals, unless they're all allergens.
-- It's compared word by word. Emphasis on words such as "Ingredients" and "may contain" isn't reported.
+- It's compared word by word. Emphasis on words such as "Ingredients" and "may contain" isn't reported. A number is compared only if it has marks and isn't a percentage. Punctuation and the s in "goat's" aren't compared.
 - A disagreement doesn't hold the label back. The table decides the marks.
 
 These also go for review

@@ -37,14 +37,14 @@ pub fn disagreements(paragraphs: [Paragraph]) -> List<Disagreement> {
 
 // Neighboring words with the same problem are reported together.
 fn in_words(words: [Judged], capitals_stand_out: Bool) -> List<Disagreement> {
-  problems = words.map(word => problem_with(word, capitals_stand_out))
+  problems = List.filled_by(words.size, at => problem_with(words, at, capitals_stand_out))
   var found = List<Disagreement>(), start = 0
   while start < words.size {
     var end = start + 1
     if problems[start] is some(problem) {
       for at in start + 1..words.size {
         token = words[at].token
-        if problems[at] == problem or is_word_ending(token) {
+        if problems[at] == problem or (problems[at] is none and is_word_ending(token)) {
           end = at + 1
         } else if token.key is not "-" | "'" {
           break
@@ -62,14 +62,19 @@ fn in_words(words: [Judged], capitals_stand_out: Bool) -> List<Disagreement> {
 }
 
 // Emphasis on a heading, or on the words "may contain", says nothing about allergens.
-fn problem_with(word: Judged, capitals_stand_out: Bool) -> Problem? {
-  token = word.token
-  if token.kind is not :word or is_word_ending(token) { return none }
+fn problem_with(words: [Judged], at: Int, capitals_stand_out: Bool) -> Problem? {
+  token = words[at].token
+
+  // Some suppliers give an additive by its number alone, as in "preservative (<b>220</b>)".
+  is_marked_code = token.kind is :number and token.is_marked and words.get(at + 1)?.token.key != "%"
+  is_possessive = token.key == "s" and words.get(at - 1)?.token.key == "'"
+  if is_possessive or not (token.kind is :word or is_marked_code) { return none }
   is_emphasized = token.is_marked or (capitals_stand_out and has_capitals_in_a_row(token.text))
-  match word.decider?.meaning {
+  match words[at].decider?.meaning {
     some(:allergen(names)) if not is_emphasized => :plain_allergen(names)
     some(:exception) if is_emphasized => :emphasized_exception
-    none if is_emphasized and vocabulary.may_name_food(token) => :emphasized_unlisted
+    none if is_marked_code or (is_emphasized and vocabulary.may_name_food(token)) =>
+      :emphasized_unlisted
     else => none
   }
 }

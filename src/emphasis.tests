@@ -31,6 +31,11 @@ test "emphasis inside a word that the table lacks is reported" {
   expect reported("butterMILK, **soy**bean, E\u{301}Pi") == "butterMILK|soybean|E\u{301}Pi"
 }
 
+test "an emphasized number that the table lacks is reported, unless it's a percentage" {
+  expect reported("preservative (<b>223</b>), E<b>224</b>, <b>E330</b>") == "223|224|E330"
+  expect reported("<b>milk 20%</b>, <b>2,5 % egg</b>, <b>E 220</b>, color (150)") == ""
+}
+
 test "capitals aren't emphasis when all the ingredients have them" {
   expect reported("Ingredients: SUGAR, MILK, E150d, OIL 5ml. MAY CONTAIN NUTS") == "MILK|NUTS"
 }
