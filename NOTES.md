@@ -35,7 +35,7 @@ Warnings
 - So does a warning with unclear bounds: "flour, may contain nuts, milk", "nuts may be present", one that runs into "Contains" or a heading, one with only a line break between two foods, one that a blank line cuts short, or one that may end at an abbreviation, as in "1% max. Sugar".
 
 The supplier's emphasis
-- It's the tags b, strong, i, em and u, paired asterisks or underscores, or two capitals in a row, so an acronym is reported too. Footnote asterisks stay on the label, and so does a single mark between two letters, as in skimmed_milk_powder.
+- It's the tags b, strong, i, em and u, paired asterisks or underscores, or two capitals in a row, so an acronym is reported too. Footnote asterisks stay on the label, even straight after a closing mark, and so does a single mark between two letters, as in skimmed_milk_powder.
 - Capitals don't count when all the ingredients are in capitals, unless they're all allergens.
 - It's compared word by word. Emphasis on words such as "Ingredients" and "may contain" isn't reported. A number is compared only if it has marks and isn't a percentage. Punctuation and the s in "goat's" aren't compared.
 - A disagreement doesn't hold the label back. The table decides the marks.

@@ -2,6 +2,7 @@
 import tasks
 import server/scenarios { CommandResult, run_command, start_command }
 import ./samples { sample_table, table_text }
+import ./suppliers { Part }
 
 fn with_tool(scene: fn()) {
   files = [("table", table_text), ("bar", "Cocoa butter, MILK (20%). May contain NUTS.\n")]
@@ -89,6 +90,34 @@ test "a bad file or option exits with 2" with scenarios {
 
     expect run_command("--help").stdout.contains("usage")
   })
+}
+
+type Parts = List<Part> where 1 <= it.size <= 3
+type Width = Int where 8 <= it <= 60
+
+test "a drawn statement gets exactly its label, and a report for each disagreement" (
+  parts: Parts,
+  width: Width,
+) with scenarios {
+  draft = suppliers.draft_of(parts)
+  with_tool(() => {
+    ran = run_command("-a table -w {width}", input: draft.statement)
+    expected = draft.label(width)
+    expect ran.stdout == (expected else "")
+    expect ran.stderr.count("by the supplier") == draft.misemphasized
+    expect ran.exit_code == if expected is none { 3 } else { min(draft.misemphasized, 1) }
+  })
+}
+
+test "a drawn statement gets no label once any of its brackets is lost" (parts: Parts) {
+  text = suppliers.draft_of(parts).statement
+  listed = sample_table()
+  for at, byte in text.bytes {
+    if not "()[]\{}".has(byte) { continue }
+    expect statement.parse(text[..at] + text[at + 1..], listed) fails :unclosed_bracket(_)
+      | :unopened_bracket(_)
+      | :mismatched_bracket(_, _)
+  }
 }
 
 // Changes bytes of a valid statement, or truncates it.

@@ -45,50 +45,68 @@ fn leading_tag(rest: [Character]) -> Text? {
   if emphasis_tags.has(tag.trim_prefix("/")) { tag } else { none }
 }
 
+// Two equal marks, each of `size` characters, which start at `open` and at `close`.
+data Pair { open: Int, close: Int, size: Int }
+
+fn without_pairs(take characters: List<Character>) -> List<Character> {
+  var is_mark = List.filled(characters.size, false)
+  for pair in pairs(characters) {
+    for at in pair.open..pair.close + pair.size {
+      characters[at].is_marked = true
+      if at < pair.open + pair.size or at >= pair.close { is_mark[at] = true }
+    }
+  }
+
+  var kept = List<Character>()
+  for at, character in characters {
+    if not is_mark[at] { kept.push(character) }
+  }
+
+  kept
+}
+
+// A run of asterisks, or one of underscores.
+data Mark { value: Char, start: Int, size: Int }
+
 // Asterisks also point to footnotes, and those have to stay. So a pair is within one sentence, and
 // a pair of single ones is within one ingredient.
-fn without_pairs(take characters: List<Character>) -> List<Character> {
-  var is_mark = List.filled(characters.size, false), openers = Map<Text, Int>(), at = 0
+fn pairs(characters: [Character]) -> List<Pair> {
+  var found = List<Pair>(), openers = List<Mark>(), at = 0
   while at < characters.size {
     c = characters[at].value
     if c is not '*' | '_' {
-      if c is ',' | ';' { openers.retain((mark, _) => mark.size > 1) }
+      if c is ',' | ';' { openers.retain(opener => opener.size > 1) }
       if c.is_space() and at > 0 and characters[at - 1].value == '.' { openers.clear() }
       at += 1
       continue
     }
 
-    var end = at
-    while end < characters.size and characters[end].value == c { end += 1 }
-    mark = source.text_of(characters[at..end])
+    size = characters[at..].find_where(next => next.value != c) else (characters.size - at)
+    mark = Mark { value: c, start: at, size }
     before = characters.get(at - 1)?.value else ' '
-    after = characters.get(end)?.value else ' '
+    starts_word = source.is_letter(characters.get(at + size)?.value else ' ')
+    at += size
 
     // In "skimmed_milk_powder", taking the marks out would run three words into one.
-    if mark.size == 1 and source.is_letter(before) and source.is_letter(after) {
-      at = end
-      continue
+    if size == 1 and source.is_letter(before) and starts_word { continue }
+    may_close = not before.is_space() and (source.is_letter(before) or not starts_word)
+    if may_close and closed_by(mark, openers, starts_word) is some(index) {
+      opener = openers.remove(index)
+      found.push(Pair { open: opener.start, close: mark.start, size: opener.size })
+    } else if starts_word {
+      openers.retain(opener => opener.value != c or opener.size != size)
+      openers.push(mark)
     }
-
-    may_close = not before.is_space() and (source.is_letter(before) or not source.is_letter(after))
-    if may_close and openers.swap_remove(mark) is some(start) {
-      for inside in start..end {
-        characters[inside].is_marked = true
-        if inside < start + mark.size or inside >= at { is_mark[inside] = true }
-      }
-    } else if source.is_letter(after) {
-      openers[mark] = at
-    }
-
-    at = end
   }
 
-  var kept = List<Character>()
-  for index, character in characters {
-    if not is_mark[index] { kept.push(character) }
-  }
+  found
+}
 
-  kept
+// A closing mark may run into a footnote's, as in "**milk***".
+fn closed_by(mark: Mark, openers: [Mark], starts_word: Bool) -> Int? {
+  equal = openers.find_where(opener => opener.value == mark.value and opener.size == mark.size)
+  if equal is not none or starts_word { return equal }
+  openers.find_last_where(opener => opener.value == mark.value and opener.size < mark.size)
 }
 
 // Looks for a tag such as <br>, or an entity such as &egrave;.

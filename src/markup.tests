@@ -39,6 +39,13 @@ test "footnotes and other signs are wording" {
   expect stripped(text) == text
 }
 
+test "a footnote's mark may touch a closing mark" {
+  expect stripped("**milk***, cocoa**, *egg**") == "[milk]*, cocoa**, [egg]*"
+  expect stripped("*salt*** 12.5% (_almond_** (*almond**))")
+    == "[salt]** 12.5% ([almond]** ([almond]*))"
+  expect stripped("*Organic**Fair trade") == "*Organic**Fair trade"
+}
+
 test "a single mark between two letters keeps their words apart" {
   text = each("skimmed_milk_powder", "salt*milk*sugar", "sugar*milk*")
   expect stripped(text) == text
