@@ -36,9 +36,27 @@ pub fn parse(text: Str) -> Table {
   listed
 }
 
-// Returns the positions of the tokens that take part in a match. That's all but a hyphen that
-// touches both its neighbors, so "cocoa-butter" is "cocoa butter" and "cocoa - butter" isn't.
+// The positions of the tokens that take part in a match. That's all but a hyphen that touches both
+// its neighbors, so "cocoa-butter" is "cocoa butter" and "cocoa - butter" isn't.
+pub spec fn compared(run: [Token]) -> [Int] {
+  claim every at in result { 0 <= at < run.size }
+
+  range_list(0, run.size).filter(at => not is_joint(run, at))
+}
+
+pub spec fn is_joint(run: [Token], at: Int) -> Bool {
+  0 <= at < run.size - 1
+    and run[at].key == "-"
+    and run[at].gap is :touching
+    and run[at + 1].gap is :touching
+}
+
 pub fn compared_positions(run: [Token]) -> List<Int> {
+  claim result == compared(run)
+  claim every later in 0..result.size {
+    every earlier in 0..later { result[earlier] < result[later] }
+  }
+
   var positions = List<Int>()
   for at, token in run {
     joins = token.key == "-" and token.gap is :touching and run.get(at + 1)?.gap == Gap.touching

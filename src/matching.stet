@@ -12,8 +12,28 @@ pub fn Judged.is_allergen(self) -> Bool {
   @decider is some(found) and found.meaning is :allergen(_)
 }
 
+// Each word is decided by the longest of the table's phrases that cover it, if any does.
+pub spec fn follows_table(words: [Judged], listed: Table) -> Bool {
+  run = words.map(word => word.token)
+  positions = allergens.compared(run)
+  keys = positions.map(at => run[at].key)
+  (every index, at in positions { is_verdict(words[at].decider, index, keys, listed) })
+    and every at, word in words {
+      if allergens.is_joint(run, at) { word.decider is none }
+    }
+}
+
+spec fn is_verdict(decider: Match?, at: Int, keys: [Text], listed: Table) -> Bool {
+  winner = decider
+    else return every rival: Match { not (is_match(rival, keys, listed) and covers(rival, at)) }
+  is_match(winner, keys, listed) and covers(winner, at) and every rival: Match {
+    if is_match(rival, keys, listed) and covers(rival, at) { prevails(winner, rival) }
+  }
+}
+
 pub fn judge(run: [Token], listed: Table) -> List<Judged> {
   claim result.map(judged => judged.token) == run
+  claim follows_table(result, listed)
 
   var judged = run.map(token => Judged { token, decider: none })
   positions = allergens.compared_positions(run)
@@ -21,6 +41,45 @@ pub fn judge(run: [Token], listed: Table) -> List<Judged> {
   for index, decider in deciders(keys, listed) { judged[positions[index]].decider = decider }
 
   judged
+}
+
+// A word that the table lists as an allergen is marked, unless an exception also has that word.
+pub proof fn no_allergen_is_missed(words: [Judged], listed: Table, at: Size) {
+  require at < words.size <= 1 << 48, follows_table(words, listed)
+
+  spec key = words[at].token.key
+  claim if key != "-" and listed.phrases.get([key]) is some(:allergen(_)) {
+    words[at].is_allergen()
+      or any phrase, meaning in listed.phrases { meaning is :exception and phrase.has(key) }
+  }
+
+  spec run = words.map(word => word.token)
+  spec keys = allergens.compared(run).map(position => run[position].key)
+  if key != "-" and listed.phrases.get([key]) is some(meaning) {
+    prove allergens.compared(run).has(at)
+    if allergens.compared(run).find(at) is some(index) {
+      prove keys[index..index + 1] == [key]
+      prove is_match(Match { start: index, end: index + 1, meaning }, keys, listed)
+      prove words[at].decider is some(winner)
+        and keys[winner.start..winner.end][index - winner.start] == key
+    }
+  }
+}
+
+// A word is only marked if it's in one of the table's allergen phrases.
+pub proof fn no_allergen_is_made_up(words: [Judged], listed: Table, at: Size) {
+  require at < words.size, follows_table(words, listed), words[at].is_allergen()
+  claim any phrase, meaning in listed.phrases {
+    meaning is :allergen(_) and phrase.has(words[at].token.key)
+  }
+
+  spec run = words.map(word => word.token)
+  spec keys = allergens.compared(run).map(position => run[position].key)
+  prove allergens.compared(run).has(at)
+  if allergens.compared(run).find(at) is some(index) {
+    prove words[at].decider is some(winner)
+      and keys[winner.start..winner.end][index - winner.start] == run[at].key
+  }
 }
 
 pub fn wording(run: [Judged]) -> Text { tokens.wording(run.map(judged => judged.token)) }
