@@ -19,13 +19,17 @@ pub spec fn is_balanced(run: [Token]) -> Bool { still_open(run) is some(open) an
 spec fn opened(run: [Token]) -> Int { run.count(token => token.kind is :open(_)) }
 spec fn closed(run: [Token]) -> Int { run.count(token => token.kind is :close(_)) }
 
-// Returns how many brackets are open just before each token.
+// How many brackets are open just before a token.
+pub spec fn depth_at(run: [Token], at: Int) -> Int {
+  if 0 <= at <= run.size { opened(run[..at]) - closed(run[..at]) } else { 0 }
+}
+
 pub fn depths(run: [Token]) -> List<Int> {
   claim succeeds == is_balanced(run)
   claim if succeeds { opened(run) == closed(run) }
   claim if succeeds { result.size == run.size }
   claim if succeeds {
-    every at, depth in result { 0 <= depth == opened(run[..at]) - closed(run[..at]) }
+    every at, depth in result { 0 <= depth == depth_at(run, at) }
   }
 
   var found = List<Int>(), shapes = List<Shape>(), positions = List<Position>()

@@ -9,56 +9,131 @@ pub type Role = ingredients | warning
 // Each section starts a new line on the label.
 pub data Section { role: Role, tokens: List<Token> }
 
-// A warning runs to the end of its sentence.
+// Each section has the role that its place in the statement gives it.
+pub spec fn has_right_roles(sections: [Section], run: [Token]) -> Bool {
+  every at, section in sections {
+    is_right(
+      section.role,
+      run,
+      size_of(sections[..at]),
+      size_of(sections[..at]) + section.tokens.size,
+    )
+  }
+}
+
+spec fn size_of(sections: [Section]) -> Int { sections.sum(section => section.tokens.size) }
+
+spec fn is_right(role: Role, run: [Token], start: Int, end: Int) -> Bool {
+  0 <= start < end <= run.size and match role {
+    :ingredients => has_no_warning(run, start, end)
+    :warning => begins_as_warning(run, start, end)
+      and is_sentence_end(run, end)
+      and every at in start + 1..end { not is_sentence_end(run, at) }
+  }
+}
+
+spec fn has_no_warning(run: [Token], start: Int, end: Int) -> Bool {
+  0 <= start <= end <= run.size and every at in start..end {
+    not vocabulary.opens_warning(run[at..]) and not vocabulary.closes_warning(run[at..])
+  }
+}
+
+// Only a lead-in comes before the words that open the warning, so it takes no ingredient with it.
+spec fn begins_as_warning(run: [Token], start: Int, end: Int) -> Bool {
+  0 <= start <= end <= run.size and any opener_at in start..end {
+    vocabulary.opens_warning(run[opener_at..])
+      and every at in start..opener_at { may_lead_in(run[at]) }
+  }
+}
+
+spec fn may_lead_in(token: Token) -> Bool {
+  vocabulary.is_lead_in(token)
+    or token.kind is :open(_)
+    or token.key is "product" | "products" | ":" | "-" | "–" | "!" | "." | "*" | "†"
+}
+
+spec fn is_sentence_end(run: [Token], at: Int) -> Bool {
+  at == run.size
+    or (0 < at < run.size and brackets.depth_at(run, at) == 0 and ends_sentence(run[..at], run[at]))
+}
+
 pub fn split(run: [Token]) -> List<Section> {
   claim if succeeds { result.flat_map(section => section.tokens) == run }
   claim if succeeds { brackets.is_balanced(run) }
 
-  starts = section_starts(run, brackets.depths(run))
-  var sections = List<Section>(), role = Role.ingredients, start = 0
-  for at in 0..run.size {
-    invariant 0 <= start <= at and sections.flat_map(section => section.tokens) == run[..start]
+  // No warning starts among the ingredients, and each runs just to the end of its sentence.
+  claim if succeeds { has_right_roles(result, run) }
 
-    next_role = starts.get(at) else continue
-    if at > start { sections.push(Section { role, tokens: run[start..at] }) }
-    role = next_role
-    start = at
-  }
+  depths = brackets.depths(run)
+  var sections = List<Section>(), placed = 0, start = 0
+  for end in 1..run.size + 1 {
+    invariant 0 <= placed <= start < end and (end <= run.size or start == run.size)
+    invariant is_placed(sections, run, placed) and has_no_warning(run, placed, start)
+    invariant every at in start + 1..end { not is_sentence_end(run, at) }
 
-  if start < run.size { sections.push(Section { role, tokens: run[start..] }) }
-  sections
-}
-
-fn section_starts(run: [Token], depths: [Int]) -> Map<Int, Role> {
-  var starts = Map<Int, Role>(), start = 0
-  for end in 1..=run.size {
     if end < run.size and (depths[end] > 0 or not ends_sentence(run[..end], run[end])) { continue }
-    warning_at = find_warning(run[start..], depths[start..end])
-
-    // Words before a warning in its sentence could be of either kind, so they get their own line.
-    if warning_at is not none or run[start].gap is :blank_line { starts[start] = :ingredients }
-    if warning_at is some(offset) {
-      starts[start + offset] = :warning
-      starts[end] = :ingredients
+    if find_warning(run, depths, start, end) is some(warning_at) {
+      // Words before a warning in its sentence could be of either kind, so they get their own line.
+      place(edit sections, :ingredients, run, placed, start)
+      place(edit sections, :ingredients, run, start, warning_at)
+      place(edit sections, :warning, run, warning_at, end)
+      placed = end
+    } else if run[start].gap is :blank_line {
+      place(edit sections, :ingredients, run, placed, start)
+      placed = start
     }
 
     start = end
   }
 
-  starts
+  place(edit sections, :ingredients, run, placed, run.size)
+  sections
+}
+
+spec fn is_placed(sections: [Section], run: [Token], end: Int) -> Bool {
+  0 <= end <= run.size
+    and size_of(sections) == end
+    and sections.flat_map(section => section.tokens) == run[..end]
+    and has_right_roles(sections, run)
+}
+
+fn place(edit sections: List<Section>, role: Role, run: [Token], start: Int, end: Int) {
+  proved require is_placed(sections, run, start), start == end or is_right(role, run, start, end)
+  claim is_placed(sections, run, end)
+
+  if start < end { sections.push(Section { role, tokens: run[start..end] }) }
 }
 
 fn ends_sentence(before: [Token], next: Token) -> Bool {
+  require before.size > 0
+
+  // Only a stop or a blank line ends a sentence.
+  claim if result {
+    next.gap is :blank_line or before.last_items(2).any(token => token.key is "." | "!")
+  }
+
+  // A full stop between two words does end one, except after an abbreviation or beside a letter.
+  claim if before.last_items(2) is [word, stop]
+      and stop.key == "."
+      and stop.kind is :symbol
+      and next.kind is :word {
+    result
+      or word.key.size == 1
+      or vocabulary.is_abbreviation(word)
+      or word.key is "warning" | "caution"
+      or next.key.size == 1
+  }
+
   last = before[before.size - 1]
   if next.key is "." | "!" | "," | ";" | ":" { return false }
   if next.kind is :number and next.gap is :touching { return false }  // as in ".5%"
   if next.gap is :blank_line { return last.key is not "," | ";" | ":" }
   stopped = up_to_stop(before) else return false
   word = stopped[stopped.size - 1]
-  if (word.key == "e" and next.key == "g") or (word.key == "i" and next.key == "e") { return false }
 
   // Neither "e.g." nor "i.e." ends a sentence, and nor does "Warning!".
-  not ends_with_latin(stopped)
+  not is_latin(word, next)
+    and not ends_with_latin(stopped)
     and word.key is not "warning" | "caution"
     and not vocabulary.is_abbreviation(word)
 }
@@ -70,27 +145,44 @@ fn up_to_stop(run: [Token]) -> [Token]? {
 }
 
 fn ends_with_latin(run: [Token]) -> Bool {
-  run.last_items(3).map(token => token.key).join("") is "e.g" | "i.e"
+  [first, stop, second] = run.last_items(3) else return false
+  stop.key == "." and is_latin(first, second)
 }
 
-// Returns where a warning starts in the first sentence of `rest`, whose depths are given. Fails if
-// an ingredient could be taken for part of the warning, or a part of the warning for an ingredient.
-fn find_warning(rest: [Token], depths: [Int]) -> Int? {
-  sentence = rest[..depths.size]
-  opener_at = try find_opener(rest, sentence.size)
-  position = sentence[opener_at].position
-  start = lead_in_start(sentence, opener_at)
+fn is_latin(first: Token, second: Token) -> Bool {
+  (first.key == "e" and second.key == "g") or (first.key == "i" and second.key == "e")
+}
+
+// Returns where a warning starts in the sentence at run[first..end]. Fails if an ingredient could
+// be taken for part of the warning, or a part of the warning for an ingredient.
+fn find_warning(run: [Token], depths: [Int], first: Int, end: Int) -> Int? {
+  require 0 <= first < end <= run.size
+  proved require depths.size == run.size,
+    every at, depth in depths { 0 <= depth == brackets.depth_at(run, at) }
+  claim if succeeds { has_no_warning(run, first, result else end) }
+  claim if succeeds and result is some(found) { begins_as_warning(run, found, end) }
+
+  opener_at = try find_opener(run, first, end)
+  position = run[opener_at].position
+  sentence = run[first..end]
+  offset = lead_in_start(sentence, opener_at - first)
+  start = first + offset
+  prove every at in start..opener_at { may_lead_in(run[at]) } by {
+    prove run[at] == sentence[at - first]
+  }
+
   is_nested = depths[start] > 0
-  if is_nested and not fills_last_brackets(sentence, depths, start) {
+  if is_nested and not fills_last_brackets(sentence, depths[first..end], offset) {
     fail Review.nested_warning(position)
   }
 
-  is_cut_short = sentence.size < rest.size and vocabulary.needs_more(sentence[sentence.size - 1])
-  if is_cut_short or may_run_on(sentence[opener_at..]) { fail Review.unclear_warning(position) }
+  is_cut_short = end < run.size and vocabulary.needs_more(run[end - 1])
+  if is_cut_short or may_run_on(run[opener_at..end]) { fail Review.unclear_warning(position) }
+  prove if is_nested { run[start - 1].kind is :open(_) }
   if is_nested { return start - 1 }
 
   // In "flour, may contain nuts, milk", the milk could be of either kind.
-  if not is_set_apart(sentence, start) and sentence[start..].any(token => token.is_separator()) {
+  if not is_set_apart(sentence, offset) and run[start..end].any(token => token.is_separator()) {
     fail Review.unclear_warning(position)
   }
 
@@ -98,12 +190,18 @@ fn find_warning(rest: [Token], depths: [Int]) -> Int? {
 }
 
 // This looks past the end of the sentence, since a blank line could part "may" from "contain".
-fn find_opener(rest: [Token], sentence_size: Int) -> Int? {
-  for at in 0..sentence_size {
-    opens = vocabulary.opens_warning(rest[at..])
-    if opens and vocabulary.opens_warning(rest[at..sentence_size]) { return at }
-    if opens or vocabulary.closes_warning(rest[at..]) {
-      fail Review.unclear_warning(rest[at].position)
+fn find_opener(run: [Token], first: Int, end: Int) -> Int? {
+  require 0 <= first <= end <= run.size
+  claim if succeeds { has_no_warning(run, first, result else end) }
+  claim if succeeds and result is some(found) {
+    first <= found < end and vocabulary.opens_warning(run[found..])
+  }
+
+  for at in first..end {
+    opens = vocabulary.opens_warning(run[at..])
+    if opens and vocabulary.opens_warning(run[at..end]) { return at }
+    if opens or vocabulary.closes_warning(run[at..]) {
+      fail Review.unclear_warning(run[at].position)
     }
   }
 
@@ -111,6 +209,9 @@ fn find_opener(rest: [Token], sentence_size: Int) -> Int? {
 }
 
 fn lead_in_start(sentence: [Token], opener_at: Int) -> Int {
+  require 0 <= opener_at <= sentence.size
+  claim 0 <= result <= opener_at and every at in result..opener_at { may_lead_in(sentence[at]) }
+
   var start = opener_at
   for at, token in reverse sentence[..opener_at] {
     // "Product" joins the warning after "this", but not in the ingredient "egg product".
