@@ -21,55 +21,190 @@ pub fn Disagreement.message(self) -> Text {
   "\"{@wording}\" {explanation}"
 }
 
-pub fn disagreements(paragraphs: [Paragraph]) -> List<Disagreement> {
-  ingredients = paragraphs
-    .filter(paragraph => paragraph.role is :ingredients)
-    .flat_map(paragraph => paragraph.words)
+// Whether this is what's wrong with the supplier's emphasis on a word.
+spec fn is_problem(problem: Problem, words: [Judged], at: Int, capitals_count: Bool) -> Bool {
+  word = words.get(at) else return false
+  token = word.token
+  is_emphasized = token.is_marked or (capitals_count and has_capitals_in_a_row(token.text))
+  is_compared(words, at) and match problem {
+    :plain_allergen(names) =>
+      not is_emphasized and word.decider?.meaning is some(:allergen(listed)) and listed == names
+    :emphasized_exception => is_emphasized and word.decider?.meaning is some(:exception)
+    :emphasized_unlisted => is_emphasized
+      and word.decider is none
+      and (token.kind is :number or vocabulary.may_name_food(token))
+  }
+}
 
-  // Capitals don't stand out in "MILK, SUGAR", though they're all that "MILK" alone could do.
-  is_all_capitals = not has_small_letters(ingredients)
-    and ingredients.any(word => vocabulary.may_name_food(word.token) and not word.is_allergen())
-  paragraphs.flat_map(paragraph => {
-    capitals_stand_out = not is_all_capitals or has_small_letters(paragraph.words)
-    in_words(paragraph.words, capitals_stand_out)
-  })
+// Words are compared, but not the s of "goat's". So are marked numbers, but not percentages.
+spec fn is_compared(words: [Judged], at: Int) -> Bool {
+  token = words.get(at)?.token else return false
+  if token.key == "s" and words.get(at - 1)?.token.key == "'" { return false }
+  token.kind is :word
+    or (token.kind is :number and token.is_marked and words.get(at + 1)?.token.key != "%")
+}
+
+// The report gives the place and the wording of words[start..end].
+spec fn quotes(found: Disagreement, words: [Judged], start: Int, end: Int) -> Bool {
+  0 <= start < end <= words.size
+    and found.position == words[start].token.position
+    and found.wording.bytes == tokens.spelled(words[start..end].map(word => word.token))
+}
+
+spec fn points_to(found: Disagreement, words: [Judged], at: Int) -> Bool {
+  any start in 0..=at {
+    any end in at + 1..=words.size { quotes(found, words, start, end) }
+  }
+}
+
+spec fn misses_nothing(reports: [Disagreement], words: [Judged], capitals_count: Bool) -> Bool {
+  every at in 0..words.size { is_told(reports, words, at, capitals_count) }
+}
+
+spec fn is_told(reports: [Disagreement], words: [Judged], at: Int, capitals_count: Bool) -> Bool {
+  every problem: Problem {
+    if is_problem(problem, words, at, capitals_count) {
+      any found in reports { found.problem == problem and points_to(found, words, at) }
+    }
+  }
+}
+
+spec fn is_true_of(found: Disagreement, words: [Judged], capitals_count: Bool) -> Bool {
+  any at, word in words {
+    found.position == word.token.position and is_problem(found.problem, words, at, capitals_count)
+  }
+}
+
+pub fn disagreements(paragraphs: [Paragraph]) -> List<Disagreement> {
+  // Every word whose emphasis disagrees with the table is in a report that says how.
+  claim every paragraph in paragraphs {
+    misses_nothing(
+      result,
+      paragraph.words,
+      capitals_count_in(paragraph, is_in_capitals(paragraphs)),
+    )
+  }
+
+  // There are no false reports.
+  claim every found in result {
+    any paragraph in paragraphs {
+      is_true_of(found, paragraph.words, capitals_count_in(paragraph, is_in_capitals(paragraphs)))
+    }
+  }
+
+  // If there's no report, the supplier made each allergen stand out, and marked no other food.
+  claim if result.is_empty() {
+    every paragraph in paragraphs {
+      every word in paragraph.words { agrees(word) }
+    }
+  }
+
+  is_all_capitals = is_in_capitals(paragraphs)
+  paragraphs.flat_map(
+    paragraph => in_words(paragraph.words, capitals_count_in(paragraph, is_all_capitals))
+  )
+}
+
+spec fn agrees(word: Judged) -> Bool {
+  token = word.token
+  if token.kind is not :word or token.key == "s" { return true }
+  if word.is_allergen() {
+    token.is_marked or has_capitals_in_a_row(token.text)
+  } else {
+    not (token.is_marked and vocabulary.may_name_food(token))
+  }
+}
+
+// Capitals don't stand out in "MILK, SUGAR", though they're all that "MILK" alone could do.
+fn is_in_capitals(paragraphs: [Paragraph]) -> Bool {
+  var has_other_food = false
+  for paragraph in paragraphs {
+    if paragraph.role is :warning { continue }
+    if has_small_letters(paragraph.words) { return false }
+    if paragraph.words.any(
+      word => vocabulary.may_name_food(word.token) and not word.is_allergen()
+    ) {
+      has_other_food = true
+    }
+  }
+
+  has_other_food
+}
+
+fn capitals_count_in(paragraph: Paragraph, is_all_capitals: Bool) -> Bool {
+  not is_all_capitals or has_small_letters(paragraph.words)
 }
 
 // Neighboring words with the same problem are reported together.
-fn in_words(words: [Judged], capitals_stand_out: Bool) -> List<Disagreement> {
-  problems = List.filled_by(words.size, at => problem_with(words, at, capitals_stand_out))
+fn in_words(words: [Judged], capitals_count: Bool) -> List<Disagreement> {
+  claim misses_nothing(result, words, capitals_count)
+  claim every found in result { is_true_of(found, words, capitals_count) }
+  claim if result.is_empty() {
+    every word in words { agrees(word) }
+  }
+
+  problems = List.filled_by(words.size, at => problem_with(words, at, capitals_count))
   var found = List<Disagreement>(), start = 0
   while start < words.size {
-    var end = start + 1
-    if problems[start] is some(problem) {
-      for at in start + 1..words.size {
-        token = words[at].token
-        if problems[at] == problem or (problems[at] is none and is_word_ending(token)) {
-          end = at + 1
-        } else if token.key is not "-" | "'" {
-          break
-        }
-      }
-
-      wording = matching.wording(words[start..end])
-      found.push(Disagreement { position: words[start].token.position, wording, problem })
+    invariant 0 <= start <= words.size
+    invariant every at in 0..start { is_told(found, words, at, capitals_count) }
+    invariant every report in found { is_true_of(report, words, capitals_count) }
+    invariant if found.is_empty() {
+      every at in 0..start { agrees(words[at]) }
     }
 
+    problem = problems[start] else {
+      start += 1
+      continue
+    }
+
+    end = report_end(words, problems, start)
+    wording = matching.wording(words[start..end])
+    report = Disagreement { position: words[start].token.position, wording, problem }
+    prove quotes(report, words, start, end)
+    prove every at in start..end { points_to(report, words, at) }
+    found.push(report)
     start = end
   }
 
   found
 }
 
+fn report_end(words: [Judged], problems: [Problem?], start: Int) -> Int {
+  require 0 <= start < words.size == problems.size
+  claim start < result <= words.size
+  claim every at in start..result { problems[at] is none or problems[at] == problems[start] }
+
+  var end = start + 1
+  for at in start + 1..words.size {
+    token = words[at].token
+    if problems[at] is not none and problems[at] != problems[start] { break }
+    if problems[at] is not none or is_word_ending(token) {
+      end = at + 1
+    } else if token.key is not "-" | "'" {
+      break
+    }
+  }
+
+  end
+}
+
 // Emphasis on a heading, or on the words "may contain", says nothing about allergens.
-fn problem_with(words: [Judged], at: Int, capitals_stand_out: Bool) -> Problem? {
+fn problem_with(words: [Judged], at: Int, capitals_count: Bool) -> Problem? {
+  require 0 <= at < words.size
+  claim every problem: Problem {
+    (result == problem) == is_problem(problem, words, at, capitals_count)
+  }
+
+  claim result is not none or agrees(words[at])
+
   token = words[at].token
 
   // Some suppliers give an additive by its number alone, as in "preservative (<b>220</b>)".
   is_marked_code = token.kind is :number and token.is_marked and words.get(at + 1)?.token.key != "%"
   is_possessive = token.key == "s" and words.get(at - 1)?.token.key == "'"
   if is_possessive or not (token.kind is :word or is_marked_code) { return none }
-  is_emphasized = token.is_marked or (capitals_stand_out and has_capitals_in_a_row(token.text))
+  is_emphasized = token.is_marked or (capitals_count and has_capitals_in_a_row(token.text))
   match words[at].decider?.meaning {
     some(:allergen(names)) if not is_emphasized => :plain_allergen(names)
     some(:exception) if is_emphasized => :emphasized_exception

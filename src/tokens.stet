@@ -56,8 +56,16 @@ pub fn split(characters: [Character]) -> List<Token> {
   found
 }
 
+pub spec fn spelled(tokens: [Token]) -> [u8] {
+  last = tokens.last() else return []
+  space = if tokens.size > 1 and last.gap is not :touching { " " } else { "" }
+  spelled(tokens[..tokens.size - 1]) + space.bytes + last.text.bytes
+}
+
 // Writes the tokens out on one line.
 pub fn wording(tokens: [Token]) -> Text {
+  claim result.bytes == spelled(tokens)
+
   var text = ""
   for at, token in tokens {
     if at > 0 and token.gap is not :touching { text.add(" ") }
