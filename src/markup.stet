@@ -1,15 +1,56 @@
 // Reads the supplier's own emphasis marks: tags such as <b>, and pairs of asterisks or underscores.
 import ./review { Review }
-import ./source { Character }
+import ./source { Character, values }
 
 const emphasis_tags: List<Text> = ["b", "strong", "i", "em", "u"]
-const longest_tag = "</strong>".size
+
+// How many characters an emphasis tag takes at the start, or 0 if there's none.
+spec fn tag_size(rest: [Char]) -> Int {
+  claim 0 <= result <= rest.size
+
+  match rest.map(c => c.lower_ascii()) {
+    ['<', 'b' | 'i' | 'u', '>', ..] => 3
+    ['<', '/', 'b' | 'i' | 'u', '>', ..] | ['<', 'e', 'm', '>', ..] => 4
+    ['<', '/', 'e', 'm', '>', ..] => 5
+    ['<', 's', 't', 'r', 'o', 'n', 'g', '>', ..] => 8
+    ['<', '/', 's', 't', 'r', 'o', 'n', 'g', '>', ..] => 9
+    else => 0
+  }
+}
+
+pub spec fn untagged(rest: [Char]) -> [Char] {
+  first = rest.first() else return []
+  if tag_size(rest) > 0 { untagged(rest[tag_size(rest)..]) } else { [first] + untagged(rest[1..]) }
+}
+
+pub spec fn unstarred(run: [Char]) -> [Char] { run.filter(c => c is not '*' | '_') }
+
+spec fn has_mark_before_word(run: [Char]) -> Bool {
+  any at in 1..run.size { run[at - 1] is '*' | '_' and source.is_letter(run[at]) }
+}
 
 // Removes the marks, and sets `is_marked` on what they enclosed.
 pub fn strip(characters: [Character]) -> List<Character> {
-  plain = without_pairs(without_tags(characters))
+  // Nothing is added or moved, and only tags, asterisks and underscores are taken out.
+  claim if succeeds {
+    unstarred(values(result)) == unstarred(untagged(values(characters)))
+  }
 
-  // This also keeps a supplier's text from passing for one of the label's own marks.
+  // Footnotes such as "sugar*, cocoa**" are never taken for a pair.
+  claim if succeeds and not has_mark_before_word(untagged(values(characters))) {
+    values(result) == untagged(values(characters))
+  }
+
+  // Nothing that's left could pass for one of the label's own marks.
+  claim if succeeds {
+    every at in 1..result.size {
+      if result[at - 1].value == '<' {
+        result[at].value != '/' and not source.is_letter(result[at].value)
+      }
+    }
+  }
+
+  plain = without_pairs(without_tags(characters))
   for at, character in plain {
     if starts_with_markup(plain[at..]) { fail Review.unknown_markup(character.position) }
   }
@@ -18,16 +59,17 @@ pub fn strip(characters: [Character]) -> List<Character> {
 }
 
 fn without_tags(characters: [Character]) -> List<Character> {
+  claim values(result) == untagged(values(characters))
+
   var kept = List<Character>(), open_tags = Set<Text>(), at = 0
   while at < characters.size {
-    if leading_tag(characters[at..]) is some(tag) {
-      if tag.strip_prefix("/") is some(name) {
-        _ = open_tags.swap_remove(name)
-      } else {
-        open_tags.add(tag)
-      }
+    invariant 0 <= at <= characters.size
+    invariant values(kept) + untagged(values(characters)[at..]) == untagged(values(characters))
 
-      at += tag.size + "<>".size
+    prove values(characters)[at..] == values(characters[at..])
+    if leading_tag(characters[at..]) is some(tag) {
+      if tag.closes { _ = open_tags.swap_remove(tag.name) } else { open_tags.add(tag.name) }
+      at += tag.size
     } else {
       kept.push(Character { ..characters[at], is_marked: not open_tags.is_empty() })
       at += 1
@@ -37,21 +79,48 @@ fn without_tags(characters: [Character]) -> List<Character> {
   kept
 }
 
-// Returns what's between an emphasis tag's angle brackets.
-fn leading_tag(rest: [Character]) -> Text? {
+data Tag { name: Text, closes: Bool, size: Int }
+
+fn leading_tag(rest: [Character]) -> Tag? {
+  require rest.size > 0
+  claim if result is some(tag) {
+    0 < tag.size == tag_size(values(rest))
+  } else {
+    tag_size(values(rest)) == 0
+  }
+
   if rest[0].value != '<' { return none }
-  end = try rest.first_items(longest_tag).find_where(character => character.value == '>')
-  tag = source.text_of(rest[1..end]).lower_ascii()
-  if emphasis_tags.has(tag.trim_prefix("/")) { tag } else { none }
+  closes = rest.get(1)?.value == '/'
+  start = if closes { 2 } else { 1 }
+  name = try emphasis_tags.first_where(name => is_named(rest[start..], name))
+  Tag { name, closes, size: start + name.size + 1 }
+}
+
+fn is_named(rest: [Character], name: Str) -> Bool {
+  rest.get(name.size)?.value == '>'
+    and every at, letter in name.bytes { rest[at].value.lower_ascii() == Char(letter) }
 }
 
 // Two equal marks, each of `size` characters, which start at `open` and at `close`.
 data Pair { open: Int, close: Int, size: Int }
 
 fn without_pairs(take characters: List<Character>) -> List<Character> {
+  claim unstarred(values(result)) == unstarred(values(old characters))
+  claim has_mark_before_word(values(old characters)) or values(result) == values(old characters)
+
   var is_mark = List.filled(characters.size, false)
   for pair in pairs(characters) {
+    invariant values(characters) == values(old characters) and is_mark.size == characters.size
+    invariant every index, is_dropped in is_mark {
+      if is_dropped { (old characters)[index].value is '*' | '_' }
+    }
+
     for at in pair.open..pair.close + pair.size {
+      invariant values(characters) == values(old characters) and is_mark.size == characters.size
+      invariant every index, is_dropped in is_mark {
+        if is_dropped { (old characters)[index].value is '*' | '_' }
+      }
+
       characters[at].is_marked = true
       if at < pair.open + pair.size or at >= pair.close { is_mark[at] = true }
     }
@@ -59,6 +128,9 @@ fn without_pairs(take characters: List<Character>) -> List<Character> {
 
   var kept = List<Character>()
   for at, character in characters {
+    invariant unstarred(values(kept)) == unstarred(values(characters)[..at])
+    invariant is_mark.has(true) or values(kept) == values(characters)[..at]
+
     if not is_mark[at] { kept.push(character) }
   }
 
@@ -71,8 +143,17 @@ data Mark { value: Char, start: Int, size: Int }
 // Asterisks also point to footnotes, and those have to stay. So a pair is within one sentence, and
 // a pair of single ones is within one ingredient.
 fn pairs(characters: [Character]) -> List<Pair> {
+  claim every pair in result {
+    are_marks(characters, pair.open, pair.size) and are_marks(characters, pair.close, pair.size)
+  }
+
+  claim has_mark_before_word(values(characters)) or result.is_empty()
+
   var found = List<Pair>(), openers = List<Mark>(), at = 0
   while at < characters.size {
+    invariant every opener in openers { are_marks(characters, opener.start, opener.size) }
+    invariant has_mark_before_word(values(characters)) or (openers.is_empty() and found.is_empty())
+
     c = characters[at].value
     if c is not '*' | '_' {
       if c is ',' | ';' { openers.retain(opener => opener.size > 1) }
@@ -84,7 +165,7 @@ fn pairs(characters: [Character]) -> List<Pair> {
     size = characters[at..].find_where(next => next.value != c) else (characters.size - at)
     mark = Mark { value: c, start: at, size }
     before = characters.get(at - 1)?.value else ' '
-    starts_word = source.is_letter(characters.get(at + size)?.value else ' ')
+    starts_word = characters.get(at + size) is some(next) and source.is_letter(next.value)
     at += size
 
     // In "skimmed_milk_powder", taking the marks out would run three words into one.
@@ -100,6 +181,11 @@ fn pairs(characters: [Character]) -> List<Pair> {
   }
 
   found
+}
+
+spec fn are_marks(characters: [Character], start: Int, size: Int) -> Bool {
+  0 <= start <= start + size <= characters.size
+    and every at in start..start + size { characters[at].value is '*' | '_' }
 }
 
 // A closing mark may run into a footnote's, as in "**milk***".

@@ -11,6 +11,8 @@ pub Position is Shown {
 
 pub data Character { value: Char, position: Position, is_marked: Bool = false }
 
+pub spec fn values(run: [Character]) -> [Char] { run.map(character => character.value) }
+
 pub fn characters(text: Str) -> List<Character> {
   written = text.char_list()
   var found = List<Character>(), line = 1, column = 1
