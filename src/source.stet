@@ -13,10 +13,27 @@ pub data Character { value: Char, position: Position, is_marked: Bool = false }
 
 pub spec fn values(run: [Character]) -> [Char] { run.map(character => character.value) }
 
+pub spec fn unspaced(run: [Char]) -> [Char] { run.filter(c => not c.is_space()) }
+
+pub spec fn chars_of(text: Str) -> [Char] { text.chars.remaining() }
+
+// What a person sees of written[..end], apart from white space.
+spec fn visible(written: [Char], end: Int) -> [Char] {
+  c = written.get(end - 1) else return []
+  before = visible(written, end - 1)
+  if c == soft_hyphen and is_at_line_end(written[end..]) { return before + ['-'] }
+  is_unseen = c.is_space() or (unicode.is_default_ignorable(c) and not c.is_unsafe_to_print())
+  if is_unseen { before } else { before + [c] }
+}
+
 pub fn characters(text: Str) -> List<Character> {
+  claim unspaced(values(result)) == visible(chars_of(text), chars_of(text).size)
+
   written = text.char_list()
   var found = List<Character>(), line = 1, column = 1
   for at, c in written {
+    invariant unspaced(values(found)) == visible(written, at)
+
     value = shown(c, written[at + 1..]) else continue
     found.push(Character { value, position: Position { line, column } })
     if value == '\n' {
@@ -56,7 +73,14 @@ pub fn is_letter(c: Char) -> Bool {
 }
 
 pub fn text_of(run: [Character]) -> Text {
+  claim chars_of(result) == values(run)
+
   var text = ""
-  for character in run { text.push_char(character.value) }
+  for at, character in run {
+    invariant chars_of(text) == values(run[..at])
+
+    text.push_char(character.value)
+  }
+
   text
 }

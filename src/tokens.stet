@@ -2,7 +2,7 @@
 // come through here, so they agree on what a word is.
 import text_search
 import unicode
-import ./source { Character, Position }
+import ./source { Character, Position, chars_of, unspaced, values }
 
 pub type Shape = round | square | curly
 pub type Kind = word | number | open(Shape) | close(Shape) | symbol
@@ -24,9 +24,41 @@ pub fn Token.is_separator(self) -> Bool { @key == "," or @key == ";" }
 
 pub fn of_text(text: Str) -> List<Token> { split(source.characters(text)) }
 
+pub spec fn chars_in(run: [Token]) -> [Char] { run.flat_map(token => chars_of(token.text)) }
+
+spec fn with_gaps(run: [Token]) -> [Char] {
+  run.flat_map(token => if token.gap is :touching {
+    chars_of(token.text)
+  } else {
+    [' '] + chars_of(token.text)
+  })
+}
+
+// Turns each run of white space into one space.
+spec fn single_spaced(run: [Char]) -> [Char] {
+  last = run.last() else return []
+  before = single_spaced(run[..run.size - 1])
+  if not last.is_space() { return before + [last] }
+  if run.size > 1 and run[run.size - 2].is_space() { before } else { before + [' '] }
+}
+
 pub fn split(characters: [Character]) -> List<Token> {
+  claim chars_in(result) == unspaced(values(characters))
+
+  // Words are never run together, or pulled apart.
+  claim single_spaced(values(characters)) == with_gaps(result)
+    or single_spaced(values(characters)) == with_gaps(result) + [' ']
+
+  claim every token in result { token.columns == unicode.display_width(token.text) }
+
   var found = List<Token>(), gap = Gap.touching, at = 0
   while at < characters.size {
+    invariant 0 <= at <= characters.size
+    invariant chars_in(found) == unspaced(values(characters)[..at])
+    invariant (gap is :touching) == (at == 0 or not characters[at - 1].value.is_space())
+    invariant single_spaced(values(characters)[..at])
+      == if gap is :touching { with_gaps(found) } else { with_gaps(found) + [' '] }
+
     first = characters[at]
     if first.value.is_space() {
       gap = widened(gap, first.value == '\n')
@@ -37,6 +69,8 @@ pub fn split(characters: [Character]) -> List<Token> {
     kind = kind_of(first.value)
     end = at + token_size(kind, characters[at..])
     text = source.text_of(characters[at..end])
+    prove values(characters)[..end] == values(characters)[..at] + chars_of(text)
+    proof word_is_kept(values(characters)[..at], chars_of(text))
     is_marked = characters[at..end].any(character => character.is_marked)
     columns = unicode.display_width(text)
     found.push(Token {
@@ -54,6 +88,14 @@ pub fn split(characters: [Character]) -> List<Token> {
   }
 
   found
+}
+
+proof fn word_is_kept(before: [Char], word: [Char]) {
+  require every c in word { not c.is_space() }
+  claim single_spaced(before + word) == single_spaced(before) + word
+  claim unspaced(before + word) == unspaced(before) + word
+
+  if word.size > 0 { word_is_kept(before, word[..word.size - 1]) }
 }
 
 pub spec fn spelled(tokens: [Token]) -> [u8] {
@@ -91,6 +133,7 @@ fn kind_of(c: Char) -> Kind {
     ']' | '\u{ff3d}' => :close(:square)
     '{' | '\u{ff5b}' => :open(:curly)
     '}' | '\u{ff5d}' => :close(:curly)
+    _ if c.is_space() => :symbol  // so that no word or number can hold one
     _ if source.is_letter(c) => :word
     _ if unicode.is_digit(c) => :number
     else => :symbol
@@ -99,6 +142,10 @@ fn kind_of(c: Char) -> Kind {
 
 // Letters and digits never share a token, so that "milk20%" still has the word "milk".
 fn token_size(kind: Kind, rest: [Character]) -> Int {
+  proved require rest.size > 0 and kind == kind_of(rest[0].value) and not rest[0].value.is_space()
+  claim 0 < result <= rest.size
+  claim every at in 0..result { not rest[at].value.is_space() }
+
   match kind {
     :word => run_size(:word, rest)
     :number => number_size(rest)
