@@ -1,6 +1,6 @@
 // Reads the supplier's own emphasis marks: tags such as <b>, and pairs of asterisks or underscores.
 import ./review { Review }
-import ./source { Character, values }
+import ./source { Character, brackets_in, values }
 
 const emphasis_tags: List<Text> = ["b", "strong", "i", "em", "u"]
 
@@ -36,6 +36,10 @@ pub fn strip(characters: [Character]) -> List<Character> {
     unstarred(values(result)) == unstarred(untagged(values(characters)))
   }
 
+  claim if succeeds {
+    brackets_in(values(result)) == brackets_in(values(characters))
+  }
+
   // Footnotes such as "sugar*, cocoa**" are never taken for a pair.
   claim if succeeds and not has_mark_before_word(untagged(values(characters))) {
     values(result) == untagged(values(characters))
@@ -51,6 +55,9 @@ pub fn strip(characters: [Character]) -> List<Character> {
   }
 
   plain = without_pairs(without_tags(characters))
+  proof tags_have_no_brackets(values(characters))
+  proof stars_are_no_brackets(untagged(values(characters)))
+  proof stars_are_no_brackets(values(plain))
   for at, character in plain {
     if starts_with_markup(plain[at..]) { fail Review.unknown_markup(character.position) }
   }
@@ -203,4 +210,22 @@ fn starts_with_markup(rest: [Character]) -> Bool {
   size = rest[1..].find_where(next => next.value is not 'a'..='z' | 'A'..='Z' | '0'..='9' | '#')
     else return false
   size > 1 and rest[1 + size].value == ';'
+}
+
+proof fn tags_have_no_brackets(run: [Char]) {
+  decreases run.size
+  claim brackets_in(untagged(run)) == brackets_in(run)
+
+  if run.size > 0 {
+    spec size = max(tag_size(run), 1)
+    tags_have_no_brackets(run[size..])
+    prove every at in 0..tag_size(run) { run[at].lower_ascii() is '<' | '/' | '>' | 'a'..='z' }
+    prove brackets_in(run[..tag_size(run)]).size == 0
+    prove run == run[..size] + run[size..]
+    prove brackets_in(run) == brackets_in(run[..size]) + brackets_in(run[size..])
+  }
+}
+
+proof fn stars_are_no_brackets(run: [Char]) {
+  claim brackets_in(unstarred(run)) == brackets_in(run)
 }

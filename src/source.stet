@@ -17,6 +17,13 @@ pub spec fn unspaced(run: [Char]) -> [Char] { run.filter(c => not c.is_space()) 
 
 pub spec fn chars_of(text: Str) -> [Char] { text.chars.remaining() }
 
+pub spec fn brackets_in(run: [Char]) -> [Char] {
+  run.filter(
+    c => c is '(' | ')' | '[' | ']' | '{' | '}' | '（' | '）' | '［' | '］' | '\u{ff5b}'
+      | '\u{ff5d}'
+  )
+}
+
 // What a person sees of written[..end], apart from white space.
 spec fn visible(written: [Char], end: Int) -> [Char] {
   c = written.get(end - 1) else return []
@@ -28,11 +35,13 @@ spec fn visible(written: [Char], end: Int) -> [Char] {
 
 pub fn characters(text: Str) -> List<Character> {
   claim unspaced(values(result)) == visible(chars_of(text), chars_of(text).size)
+  claim brackets_in(values(result)) == brackets_in(chars_of(text))
 
   written = text.char_list()
   var found = List<Character>(), line = 1, column = 1
   for at, c in written {
     invariant unspaced(values(found)) == visible(written, at)
+    invariant brackets_in(values(found)) == brackets_in(written[..at])
 
     value = shown(c, written[at + 1..]) else continue
     found.push(Character { value, position: Position { line, column } })

@@ -13,11 +13,16 @@ import ./vocabulary
 pub data Paragraph { role: Role, words: List<Judged> }
 
 pub fn parse(bytes: [u8], listed: Table) -> List<Paragraph> {
+  claim if succeeds {
+    bytes.utf8() is some(text) and brackets.is_balanced_text(text)
+  }
+
   characters = source.characters(bytes.utf8() else fail Review.not_utf8)
   check_printable(characters)
   run = tokens.split(markup.strip(characters))
   check_words_are_whole(run)
   found = sections.split(run)
+  proof brackets.only_brackets_count(tokens.kinds(run))
   check_ingredients(
     found.filter(section => section.role is :ingredients).flat_map(section => section.tokens)
   )

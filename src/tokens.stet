@@ -2,7 +2,7 @@
 // come through here, so they agree on what a word is.
 import text_search
 import unicode
-import ./source { Character, Position, chars_of, unspaced, values }
+import ./source { Character, Position, brackets_in, chars_of, unspaced, values }
 
 pub type Shape = round | square | curly
 pub type Kind = word | number | open(Shape) | close(Shape) | symbol
@@ -26,6 +26,14 @@ pub fn of_text(text: Str) -> List<Token> { split(source.characters(text)) }
 
 pub spec fn chars_in(run: [Token]) -> [Char] { run.flat_map(token => chars_of(token.text)) }
 
+pub spec fn kinds(run: [Token]) -> [Kind] { run.map(token => token.kind) }
+
+pub spec fn only_brackets(run: [Kind]) -> [Kind] {
+  run.filter(kind => kind is :open(_) | :close(_))
+}
+
+pub spec fn bracket_kinds(run: [Char]) -> [Kind] { brackets_in(run).map(c => kind_of(c)) }
+
 spec fn with_gaps(run: [Token]) -> [Char] {
   run.flat_map(token => if token.gap is :touching {
     chars_of(token.text)
@@ -44,6 +52,7 @@ spec fn single_spaced(run: [Char]) -> [Char] {
 
 pub fn split(characters: [Character]) -> List<Token> {
   claim chars_in(result) == unspaced(values(characters))
+  claim only_brackets(kinds(result)) == bracket_kinds(values(characters))
 
   // Words are never run together, or pulled apart.
   claim single_spaced(values(characters)) == with_gaps(result)
@@ -55,6 +64,7 @@ pub fn split(characters: [Character]) -> List<Token> {
   while at < characters.size {
     invariant 0 <= at <= characters.size
     invariant chars_in(found) == unspaced(values(characters)[..at])
+    invariant only_brackets(kinds(found)) == bracket_kinds(values(characters)[..at])
     invariant (gap is :touching) == (at == 0 or not characters[at - 1].value.is_space())
     invariant single_spaced(values(characters)[..at])
       == if gap is :touching { with_gaps(found) } else { with_gaps(found) + [' '] }
@@ -71,6 +81,9 @@ pub fn split(characters: [Character]) -> List<Token> {
     text = source.text_of(characters[at..end])
     prove values(characters)[..end] == values(characters)[..at] + chars_of(text)
     proof word_is_kept(values(characters)[..at], chars_of(text))
+    prove bracket_kinds(chars_of(text)) == only_brackets([kind])
+    prove bracket_kinds(values(characters)[..end])
+      == bracket_kinds(values(characters)[..at]) + only_brackets([kind])
     is_marked = characters[at..end].any(character => character.is_marked)
     columns = unicode.display_width(text)
     found.push(Token {
@@ -144,6 +157,7 @@ fn kind_of(c: Char) -> Kind {
 fn token_size(kind: Kind, rest: [Character]) -> Int {
   proved require rest.size > 0 and kind == kind_of(rest[0].value) and not rest[0].value.is_space()
   claim 0 < result <= rest.size
+  claim bracket_kinds(values(rest[..result])) == only_brackets([kind])
   claim every at in 0..result { not rest[at].value.is_space() }
 
   match kind {
