@@ -17,11 +17,11 @@ pub spec fn unspaced(run: [Char]) -> [Char] { run.filter(c => not c.is_space()) 
 
 pub spec fn chars_of(text: Str) -> [Char] { text.chars.remaining() }
 
-pub spec fn brackets_in(run: [Char]) -> [Char] {
-  run.filter(
-    c => c is '(' | ')' | '[' | ']' | '{' | '}' | '（' | '）' | '［' | '］' | '\u{ff5b}'
-      | '\u{ff5d}'
-  )
+pub spec fn brackets_in(run: [Char]) -> [Char] { run.filter(c => is_bracket(c)) }
+
+spec fn is_bracket(c: Char) -> Bool {
+  c is '(' | ')' | '[' | ']' | '{' | '}'
+    or c is '\u{ff08}' | '\u{ff09}' | '\u{ff3b}' | '\u{ff3d}' | '\u{ff5b}' | '\u{ff5d}'
 }
 
 // What a person sees of written[..end], apart from white space.

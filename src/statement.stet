@@ -4,7 +4,7 @@ import ./brackets
 import ./markup
 import ./matching { Judged }
 import ./review { Review }
-import ./sections { Role }
+import ./sections { Role, Section }
 import ./source { Character }
 import ./tokens { Token }
 import ./vocabulary
@@ -12,24 +12,74 @@ import ./vocabulary
 // A section whose words have been looked up in the table.
 pub data Paragraph { role: Role, words: List<Judged> }
 
+pub spec fn tokens_of(paragraphs: [Paragraph]) -> [Token] {
+  paragraphs.flat_map(paragraph => paragraph.words.map(word => word.token))
+}
+
+spec fn section_of(paragraph: Paragraph) -> Section {
+  Section { role: paragraph.role, tokens: paragraph.words.map(word => word.token) }
+}
+
+// The tokens have just these characters, in order, apart from white space and what may be a mark.
+pub spec fn spell_out(run: [Token], characters: [Character]) -> Bool {
+  markup.unstarred(tokens.chars_in(run))
+    == source.unspaced(markup.unstarred(markup.untagged(source.values(characters))))
+}
+
 pub fn parse(bytes: [u8], listed: Table) -> List<Paragraph> {
   claim if succeeds {
     bytes.utf8() is some(text) and brackets.is_balanced_text(text)
   }
 
+  claim if succeeds {
+    bytes.utf8() is some(text) and spell_out(tokens_of(result), source.characters(text))
+  }
+
+  // So what's proved of the spaces and the footnotes at each of these steps holds here too.
+  claim if succeeds {
+    bytes.utf8() is some(text)
+      and tokens_of(result) == tokens.split(markup.strip(source.characters(text)))
+  }
+
+  claim if succeeds { tokens_of(result).size > 0 }
+  claim if succeeds {
+    sections.has_right_roles(result.map(paragraph => section_of(paragraph)), tokens_of(result))
+  }
+
+  claim if succeeds {
+    every paragraph in result { matching.follows_table(paragraph.words, listed) }
+  }
+
   characters = source.characters(bytes.utf8() else fail Review.not_utf8)
   check_printable(characters)
-  run = tokens.split(markup.strip(characters))
+  plain = markup.strip(characters)
+  run = tokens.split(plain)
   check_words_are_whole(run)
   found = sections.split(run)
   proof brackets.only_brackets_count(tokens.kinds(run))
   check_ingredients(
     found.filter(section => section.role is :ingredients).flat_map(section => section.tokens)
   )
-  found.map(section => Paragraph {
+  paragraphs = found.map(section => Paragraph {
     role: section.role,
     words: matching.judge(section.tokens, listed),
   })
+
+  proof flat_map_same(
+    paragraphs,
+    paragraph => paragraph.words.map(word => word.token),
+    found,
+    section => section.tokens,
+  )
+  prove tokens_of(paragraphs) == run
+  prove found.size > 0 and found[0].tokens.size > 0
+  prove paragraphs.map(paragraph => section_of(paragraph)) == found
+  proof filters_commute(source.values(plain))
+  paragraphs
+}
+
+proof fn filters_commute(run: [Char]) {
+  claim markup.unstarred(source.unspaced(run)) == source.unspaced(markup.unstarred(run))
 }
 
 // A control character could be a command to the scale, and U+FFFD stands for a letter that was
@@ -57,6 +107,8 @@ fn check_words_are_whole(run: [Token]) {
 
 // Line breaks are read as spaces, which would run a list with no commas into one ingredient.
 fn check_ingredients(run: [Token]) {
+  claim if succeeds { run.size > 0 }
+
   if not run.any(token => vocabulary.may_name_food(token)) { fail Review.no_ingredients }
   depths = brackets.depths(run)
   for at, token in run {
