@@ -1,13 +1,18 @@
 // Fits a statement onto a label, and writes it with its emphasis marks.
-import ./matching
+import ./matching { Judged }
 import ./review { Review }
 import ./statement { Paragraph }
+import ./tokens { Token }
 import ./wrap { Line }
 
 pub type Count = Int where it >= 1, "must be at least 1"
 
 // A label with no limit on its lines is cut from continuous paper.
 pub data Room { width: Count, lines: Count? }
+
+pub spec fn tokens_on(blocks: [List<Line>]) -> [Token] {
+  blocks.flat_map(lines => lines.flat_map(line => line).map(word => word.token))
+}
 
 // Returns the lines of each paragraph.
 pub fn lay_out(paragraphs: [Paragraph], room: Room) -> List<List<Line>> {
@@ -16,6 +21,8 @@ pub fn lay_out(paragraphs: [Paragraph], room: Room) -> List<List<Line>> {
     result.size == paragraphs.size
       and every at, lines in result { lines.flat_map(line => line) == paragraphs[at].words }
   }
+
+  claim if succeeds { tokens_on(result) == statement.tokens_of(paragraphs) }
 
   claim if succeeds {
     every lines in result {
@@ -31,10 +38,39 @@ pub fn lay_out(paragraphs: [Paragraph], room: Room) -> List<List<Line>> {
   blocks
 }
 
+pub spec fn printed(blocks: [List<Line>]) -> [u8] { blocks.flat_map(lines => printed_lines(lines)) }
+
+spec fn printed_lines(lines: [Line]) -> [u8] {
+  lines.flat_map(line => printed_words(line, line.size) + "\n")
+}
+
+// Each word is as it was written. One pair of marks is around each run of allergens, and no other.
+spec fn printed_words(line: [Judged], count: Int) -> [u8] {
+  word = line.get(count - 1) else return []
+  space = if count > 1 and word.token.gap is not :touching { " " } else { "" }
+  open = if word.is_allergen() and not is_allergen_at(line, count - 2) { "<b>" } else { "" }
+  close = if word.is_allergen() and not is_allergen_at(line, count) { "</b>" } else { "" }
+  printed_words(line, count - 1) + space.bytes + open.bytes + word.token.text.bytes + close.bytes
+}
+
+spec fn is_allergen_at(line: [Judged], at: Int) -> Bool {
+  line.get(at) is some(word) and word.is_allergen()
+}
+
 pub fn text(paragraphs: [Paragraph], room: Room) -> Text {
+  claim if succeeds { result.bytes == printed(lay_out(paragraphs, room)) }
+  claim if fails { not (lay_out(paragraphs, room) succeeds) }
+
   var written = ""
-  for lines in lay_out(paragraphs, room) {
-    for line in lines { written.add("{marked(line)}\n") }
+  blocks = lay_out(paragraphs, room)
+  for done, lines in blocks {
+    invariant written.bytes == printed(blocks[..done])
+
+    for at, line in lines {
+      invariant written.bytes == printed(blocks[..done]) + printed_lines(lines[..at])
+
+      written.add("{marked(line)}\n")
+    }
   }
 
   written
@@ -42,11 +78,18 @@ pub fn text(paragraphs: [Paragraph], room: Room) -> Text {
 
 // Marks are closed on the line that opened them, since a scale may print each line by itself.
 fn marked(line: Line) -> Text {
-  var written = ""
-  for at, run in line.chunks_by(word => word.is_allergen()) {
-    if at > 0 and run[0].token.gap is not :touching { written.add(" ") }
-    wording = matching.wording(run)
-    written.add(if run[0].is_allergen() { "<b>{wording}</b>" } else { wording })
+  claim result.bytes == printed_words(line, line.size)
+
+  var written = "", is_open = false
+  for at, word in line {
+    invariant written.bytes == printed_words(line, at)
+    invariant is_open == (is_allergen_at(line, at - 1) and is_allergen_at(line, at))
+
+    if at > 0 and word.token.gap is not :touching { written.add(" ") }
+    if word.is_allergen() and not is_open { written.add("<b>") }
+    written.add(word.token.text)
+    is_open = word.is_allergen() and at + 1 < line.size and line[at + 1].is_allergen()
+    if word.is_allergen() and not is_open { written.add("</b>") }
   }
 
   written
