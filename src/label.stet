@@ -59,10 +59,12 @@ spec fn is_allergen_at(line: [Judged], at: Int) -> Bool {
 
 pub fn text(paragraphs: [Paragraph], room: Room) -> Text {
   claim if succeeds { result.bytes == printed(lay_out(paragraphs, room)) }
+  claim if succeeds and statement.tokens_of(paragraphs).size > 0 { result.bytes.last() == '\n' }
   claim if fails { not (lay_out(paragraphs, room) succeeds) }
 
   var written = ""
   blocks = lay_out(paragraphs, room)
+  proof ends_with_line_break(blocks)
   for done, lines in blocks {
     invariant written.bytes == printed(blocks[..done])
 
@@ -74,6 +76,15 @@ pub fn text(paragraphs: [Paragraph], room: Room) -> Text {
   }
 
   written
+}
+
+proof fn ends_with_line_break(blocks: [List<Line>]) {
+  claim if tokens_on(blocks).size > 0 { printed(blocks).last() == '\n' }
+
+  if blocks.last() is some(lines) {
+    ends_with_line_break(blocks[..blocks.size - 1])
+    prove lines.size == 0 or printed_lines(lines).last() == '\n'
+  }
 }
 
 // Marks are closed on the line that opened them, since a scale may print each line by itself.
