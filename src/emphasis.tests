@@ -23,6 +23,11 @@ test "a phrase is reported once, and each ingredient separately" {
     == "CREAM OF TARTAR|SESAME SEEDS|LUPIN"
 }
 
+test "neighbors with different problems are reported apart" {
+  expect reported("milk POWDER, egg milk, SESAME COCOA BUTTER")
+    == "milk|POWDER|egg|milk|SESAME|COCOA BUTTER"
+}
+
 test "the part of a phrase that the supplier left plain is reported" {
   expect reported("peanut BUTTER, MILK POWDER") == "peanut|POWDER"
 }

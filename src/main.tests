@@ -53,6 +53,22 @@ test "a statement that needs review gets no label" with scenarios {
   })
 }
 
+test "each reason for review is explained, with its place" with scenarios {
+  (input, reason) = each(
+    ("oil\u{1b}", "the character at 1:4 can't be printed"),
+    ("oil<br>", "the markup at 1:4 isn't a known emphasis mark"),
+    ("al-\nmond", "the hyphen at 1:3 may split a word across two lines"),
+    ("oil\nsalt", "there are no commas to show whether 2:1 starts a new ingredient"),
+    ("Ingredients:", "the statement has no ingredients"),
+    ("oil (may contain nuts), salt", "the warning at 1:6 is inside an ingredient's brackets"),
+    ("oil, may contain nuts, salt", "the warning at 1:6 can't be told apart from the ingredients"),
+  )
+  with_tool(() => {
+    expect run_command("-a table", input: input)
+      == CommandResult { exit_code: 3, stderr: "stdin: needs review: {reason}\n" }
+  })
+}
+
 test "a batch carries on past a bad statement, and exits with its worst outcome" with scenarios {
   with_tool(() => {
     scenarios.write_file("ham", "pork)")

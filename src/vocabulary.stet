@@ -86,14 +86,17 @@ fn names_workplace(run: [Token]) -> Bool {
   [verb, preposition, ..] = run else return false
   if not (preposition.key is "in" | "on" | "at" and making_verbs.has(verb.key)) { return false }
   rest = run[2..]
-  for at, token in rest.first_items(max_words_before_workplace + 1) {
+  var words = 0
+  for at, token in rest {
     // Tuna that's "packed in plant oil" has no warning.
     is_food = token.key == "plant"
       and rest.get(at + 1) is some(next)
       and next.gap is not :blank_line
       and (may_name_food(next) or next.key == "-")
     if workplaces.has(token.key) and not is_food { return true }
-    if token.kind is not :word and token.key != "-" { break }
+    if token.key == "-" { continue }
+    if token.kind is not :word or words == max_words_before_workplace { break }
+    words += 1
   }
 
   false
