@@ -22,6 +22,11 @@ test "a phrase covers its plural, unless the table lists that" {
   expect meaning_in(text, each("butter beans", "soles")) == :exception
 }
 
+test "a plural takes -es where English does" {
+  listed = each("octopuses", "loxes", "fizzes", "fishes")
+  expect meaning_in("x: octopus, lox, fizz, fish", listed) == :allergen(["x"])
+}
+
 test "a table that could miss an allergen is refused" {
   expect parse(each("", "# empty", "except: cocoa butter")) fails :no_allergens
   expect parse(each("egg:\nmilk, butter", "egg:\n: butter")) fails :no_name(2)

@@ -8,6 +8,14 @@ test "brackets of any shape nest" {
   expect verdict("a （b)") == "0011"
 }
 
+test "a bracket is closed by its own shape alone, in either width" {
+  (open, close) = (each(0..6), each(0..6))
+  openers = ["(", "[", "\{", "\u{ff08}", "\u{ff3b}", "\u{ff5b}"]
+  closers = [")", "]", "}", "\u{ff09}", "\u{ff3d}", "\u{ff5d}"]
+  expect verdict(openers[open] + closers[close])
+    == if open % 3 == close % 3 { "01" } else { "the bracket at 1:2 doesn't match the one at 1:1" }
+}
+
 test "an unbalanced bracket is pointed out" {
   expect verdict("a (b (c)") == "the bracket at 1:3 is never closed"
   expect verdict("a) (b") == "the bracket at 1:2 was never opened"

@@ -45,6 +45,10 @@ test "capitals aren't emphasis when all the ingredients have them" {
   expect reported("Ingredients: SUGAR, MILK, E150d, OIL 5ml. MAY CONTAIN NUTS") == "MILK|NUTS"
 }
 
+test "one short word in small letters makes capitals stand out" {
+  expect reported("Oil, MILK, SUGAR") == "SUGAR"
+}
+
 test "warnings are compared too" {
   expect reported("{each("salt", "SALT")}. May contain nuts and LUPIN") == "nuts|LUPIN"
 }

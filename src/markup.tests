@@ -27,6 +27,13 @@ test "emphasis may cover part of a word, or several ingredients" {
   expect stripped("oil</b>, <b>egg, salt") == "oil, [egg, salt]"
 }
 
+test "a mark closes only the latest of its own kind" {
+  expect stripped("<b><i>egg</i> yolk</b> oil") == "[egg yolk] oil"
+  expect stripped("*Organic *egg*") == "*Organic [egg]"
+  text = each("_sugar*", "_sugar**", "*sugar; cocoa*", "*Organic * Local")
+  expect stripped(text) == text
+}
+
 test "footnotes and other signs are wording" {
   text = each(
     "sugar*, cocoa**, oil*. *organic **fair trade",

@@ -54,6 +54,15 @@ test "a warning may be wrapped" {
   expect parts("salt. May contain:\n\nnuts and\nmilk") == "salt.|<May contain: nuts and milk>"
 }
 
+test "a warning goes on past an abbreviation, or a blank line beside its punctuation" {
+  word = each("eg", "ie", "incl", "approx")
+  expect parts("Oil. May contain nuts {word}. pecans") == "Oil.|<May contain nuts {word}. pecans>"
+  sign = each(",", ";")
+  expect parts("Oil. May contain nuts{sign}\n\negg") == "Oil.|<May contain nuts{sign} egg>"
+  expect parts("Oil. May contain nuts\n\n{sign} egg") == "Oil.|<May contain nuts {sign} egg>"
+  expect parts("Oil. May contain nuts etc.{sign} egg") == "Oil.|<May contain nuts etc.{sign} egg>"
+}
+
 test "ingredients around a warning stay ingredients, in their order" {
   expect parts("Bread: flour. May contain nuts. filling: egg. May contain fish\n\nSauce: milk")
     == "Bread: flour.|<May contain nuts.>|filling: egg.|<May contain fish>|Sauce: milk"
@@ -88,6 +97,8 @@ test "a warning that a blank line cuts in two goes for review" {
       "salt, may\n\ncontain nuts",
       "salt. May contain\n\nnuts. Sugar",
       "salt. May contain nuts and\n\nmilk. Sugar",
+      "salt. May contain nuts or\n\nmilk",
+      "salt. May contain nuts &\n\nmilk",
       "salt. Made in a\n\nfactory that handles nuts",
       "salt, nuts may be\n\npresent",
     )
@@ -111,7 +122,9 @@ test "a warning that could swallow an ingredient goes for review" {
     each(
       "flour, may contain nuts, milk",
       "flour. May contain nuts\negg, oil",
+      "flour. May contain nuts (pecans)\negg, oil",
       "flour, egg, nuts may be present",
+      "flour, egg, nuts may also be present",
       "flour,\nMay contain nuts,\nmilk",
       "olives\nmay contain stones, salt",
       "flour. May contain nuts\nFilling: milk",

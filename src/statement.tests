@@ -26,7 +26,8 @@ test "damaged text goes for review" {
 }
 
 test "a word that's split across lines goes for review" {
-  line_end = each("\n", "\r\n", "\r", " \n", "\n\n", "\u{b}", "\u{c}", "\u{85}", "\u{2028}")
+  line_end =
+    each("\n", "\r\n", "\r", " \n", "\n\n", "\u{b}", "\u{c}", "\u{85}", "\u{2028}", "\u{2029}")
   expect allergens_by_role("salt, al{each("-", "\u{ad}")}{line_end}monds") fails :split_word(
     Position { line: 1, column: 9 }
   )

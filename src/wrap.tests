@@ -15,10 +15,13 @@ test "a line is filled to its last column" {
 
 test "punctuation and percent signs aren't stranded" {
   expect wrapped("pork 12 % , ( salt )", 8) == "pork|12 % ,|( salt )"
+  sign = each(";", ".", ":")
+  expect wrapped("oil salt {sign}", 8) == "oil|salt {sign}"
 }
 
 test "wording without spaces breaks at its punctuation" {
   expect wrapped("salt,oats(2,5%),sun-dried/fresh", 7) == "salt,|oats|(2,5%),|sun-|dried/|fresh"
+  expect wrapped("Icing:sugar", 7) == "Icing:|sugar"
 }
 
 test "a word is never cut" {
