@@ -46,7 +46,6 @@ pub fn depths(run: [Token]) -> List<Int> {
   for at, token in run {
     invariant still_open(kinds(run)[..at]) is some(open) and open == shapes
     invariant positions.size == shapes.size == opened(run[..at]) - closed(run[..at])
-    invariant found.size == at
 
     proof mistake_is_final(kinds(run), at + 1)
 

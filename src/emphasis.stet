@@ -146,12 +146,7 @@ fn in_words(words: [Judged], capitals_count: Bool) -> List<Disagreement> {
   problems = List.filled_by(words.size, at => problem_with(words, at, capitals_count))
   var found = List<Disagreement>(), start = 0
   while start < words.size {
-    invariant 0 <= start <= words.size
     invariant every at in 0..start { is_told(found, words, at, capitals_count) }
-    invariant every report in found { is_true_of(report, words, capitals_count) }
-    invariant if found.is_empty() {
-      every at in 0..start { agrees(words[at]) }
-    }
 
     problem = problems[start] else {
       start += 1

@@ -93,7 +93,6 @@ fn marked(line: Line) -> Text {
 
   var written = "", is_open = false
   for at, word in line {
-    invariant written.bytes == printed_words(line, at)
     invariant is_open == (is_allergen_at(line, at - 1) and is_allergen_at(line, at))
 
     if at > 0 and word.token.gap is not :touching { written.add(" ") }

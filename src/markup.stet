@@ -70,7 +70,6 @@ fn without_tags(characters: [Character]) -> List<Character> {
 
   var kept = List<Character>(), open_tags = Set<Text>(), at = 0
   while at < characters.size {
-    invariant 0 <= at <= characters.size
     invariant values(kept) + untagged(values(characters)[at..]) == untagged(values(characters))
 
     prove values(characters)[at..] == values(characters[at..])
@@ -117,17 +116,11 @@ fn without_pairs(take characters: List<Character>) -> List<Character> {
 
   var is_mark = List.filled(characters.size, false)
   for pair in pairs(characters) {
-    invariant values(characters) == values(old characters) and is_mark.size == characters.size
     invariant every index, is_dropped in is_mark {
       if is_dropped { (old characters)[index].value is '*' | '_' }
     }
 
     for at in pair.open..pair.close + pair.size {
-      invariant values(characters) == values(old characters) and is_mark.size == characters.size
-      invariant every index, is_dropped in is_mark {
-        if is_dropped { (old characters)[index].value is '*' | '_' }
-      }
-
       characters[at].is_marked = true
       if at < pair.open + pair.size or at >= pair.close { is_mark[at] = true }
     }
@@ -135,7 +128,6 @@ fn without_pairs(take characters: List<Character>) -> List<Character> {
 
   var kept = List<Character>()
   for at, character in characters {
-    invariant unstarred(values(kept)) == unstarred(values(characters)[..at])
     invariant is_mark.has(true) or values(kept) == values(characters)[..at]
 
     if not is_mark[at] { kept.push(character) }
@@ -219,10 +211,7 @@ proof fn tags_have_no_brackets(run: [Char]) {
   if run.size > 0 {
     spec size = max(tag_size(run), 1)
     tags_have_no_brackets(run[size..])
-    prove every at in 0..tag_size(run) { run[at].lower_ascii() is '<' | '/' | '>' | 'a'..='z' }
     prove brackets_in(run[..tag_size(run)]).size == 0
-    prove run == run[..size] + run[size..]
-    prove brackets_in(run) == brackets_in(run[..size]) + brackets_in(run[size..])
   }
 }
 

@@ -74,12 +74,7 @@ pub proof fn no_allergen_is_made_up(words: [Judged], listed: Table, at: Size) {
   }
 
   spec run = words.map(word => word.token)
-  spec keys = allergens.compared(run).map(position => run[position].key)
   prove allergens.compared(run).has(at)
-  if allergens.compared(run).find(at) is some(index) {
-    prove words[at].decider is some(winner)
-      and keys[winner.start..winner.end][index - winner.start] == run[at].key
-  }
 }
 
 pub fn wording(run: [Judged]) -> Text { tokens.wording(run.map(judged => judged.token)) }

@@ -67,7 +67,7 @@ pub fn split(run: [Token]) -> List<Section> {
   depths = brackets.depths(run)
   var sections = List<Section>(), placed = 0, start = 0
   for end in 1..run.size + 1 {
-    invariant 0 <= placed <= start < end and (end <= run.size or start == run.size)
+    // The sentence is run[start..end], and run[placed..start] is ingredients with no section yet.
     invariant is_placed(sections, run, placed) and has_no_warning(run, placed, start)
     invariant every at in start + 1..end { not is_sentence_end(run, at) }
 
@@ -167,10 +167,6 @@ fn find_warning(run: [Token], depths: [Int], first: Int, end: Int) -> Int? {
   sentence = run[first..end]
   offset = lead_in_start(sentence, opener_at - first)
   start = first + offset
-  prove every at in start..opener_at { may_lead_in(run[at]) } by {
-    prove run[at] == sentence[at - first]
-  }
-
   is_nested = depths[start] > 0
   if is_nested and not fills_last_brackets(sentence, depths[first..end], offset) {
     fail Review.nested_warning(position)
@@ -178,7 +174,6 @@ fn find_warning(run: [Token], depths: [Int], first: Int, end: Int) -> Int? {
 
   is_cut_short = end < run.size and vocabulary.needs_more(run[end - 1])
   if is_cut_short or may_run_on(run[opener_at..end]) { fail Review.unclear_warning(position) }
-  prove if is_nested { run[start - 1].kind is :open(_) }
   if is_nested { return start - 1 }
 
   // In "flour, may contain nuts, milk", the milk could be of either kind.

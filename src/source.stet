@@ -85,11 +85,6 @@ pub fn text_of(run: [Character]) -> Text {
   claim chars_of(result) == values(run)
 
   var text = ""
-  for at, character in run {
-    invariant chars_of(text) == values(run[..at])
-
-    text.push_char(character.value)
-  }
-
+  for character in run { text.push_char(character.value) }
   text
 }
