@@ -5,6 +5,7 @@
 - **Should a label tidy the supplier's capitals?** It keeps them, since no rule can tell SUGAR from EDTA, or Salt from Parma.
 - **What if two overlapping phrases are equally long?** Length is counted in words, and an allergen wins a tie with an exception.
 - **What about a may-contain warning in the middle of the ingredients?** Moving it would reorder the wording, so the label goes for review.
+- **Is `*sugar (cane*)` emphasis, or two footnotes?** An asterisk before a word and one after it, within one ingredient, are read as emphasis. They come off the label, and the words are reported unless they're allergens.
 
 ## Rules that must always hold
 1. No ingredient is dropped, changed or reordered. A label that can't hold them all goes for review.
@@ -19,6 +20,7 @@ Wording
 - A label adds no words, not even "Ingredients:". Percentages are kept as written, and aren't added up.
 - Only the supplier's emphasis marks, invisible characters and extra white space are removed.
 - A line break is read as a space, even inside a phrase such as cocoa butter. A blank line starts a new line, except inside brackets or beside a comma, a semicolon or a colon.
+- A form feed or a vertical tab counts as a line break.
 - Lines break at spaces, before an opening bracket, and after a comma, semicolon, colon, hyphen or slash. Punctuation stays with its word.
 
 The table
@@ -29,7 +31,7 @@ The table
 - A table is refused if it has no allergens, has a phrase as both allergen and exception, or has a phrase with quotes, a wildcard or the like.
 
 Warnings
-- A warning starts with "may contain", "traces of", "not suitable for", "made in a factory" or a like wording in src/vocabulary.stet, along with a lead-in such as "Allergy advice: this product". It ends with its sentence.
+- A warning starts with "may contain", "traces of", "not suitable for", "made in a factory" or a like wording in src/vocabulary.stet, along with a lead-in such as "Allergy advice: this product". It ends with its sentence. At most four words may come between "made in" and "factory".
 - Its allergens are marked and compared too. "Contains milk" isn't a warning.
 - Brackets that hold only a warning and end a sentence are a warning. Any other warning in brackets goes for review.
 - So does a warning with unclear bounds: "flour, may contain nuts, milk", "nuts may be present", one that runs into "Contains" or a heading, one with only a line break between two foods, one that a blank line cuts short, or one that may end at an abbreviation, as in "1% max. Sugar".

@@ -31,7 +31,7 @@ spec fn has_mark_before_word(run: [Char]) -> Bool {
 
 // Removes the marks, and sets `is_marked` on what they enclosed.
 pub fn strip(characters: [Character]) -> List<Character> {
-  // Nothing is added or moved, and only tags, asterisks and underscores are taken out.
+  // Apart from tags, asterisks and underscores, no character is lost, added or moved.
   claim if succeeds {
     unstarred(values(result)) == unstarred(untagged(values(characters)))
   }
@@ -40,7 +40,7 @@ pub fn strip(characters: [Character]) -> List<Character> {
     brackets_in(values(result)) == brackets_in(values(characters))
   }
 
-  // Footnotes such as "sugar*, cocoa**" are never taken for a pair.
+  // If no mark comes just before a letter, as in "sugar*, cocoa**", they all stay.
   claim if succeeds and not has_mark_before_word(untagged(values(characters))) {
     values(result) == untagged(values(characters))
   }
