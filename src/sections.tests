@@ -133,3 +133,17 @@ test "a warning that could swallow an ingredient goes for review" {
     )
   ) fails :unclear_warning(_)
 }
+
+test "a warning doesn't take in the ingredients on the next line" {
+  expect parts(
+    each(
+      "Oil. May contain nuts\nSliced ham, egg",
+      "Oil. May contain milk products\nPork, egg",
+      "Oil. May contain nuts*\n20% pork, egg",
+      "May contain nuts\nIngredients\npork, egg",
+      "Oil. May contain nuts Ingredients pork, egg",
+      "Oil. May contain nuts.20% pork, egg",
+      "Chocolate (may contain nuts. Sugar, milk).",
+    )
+  ) fails :unclear_warning(_)
+}
