@@ -147,3 +147,47 @@ test "a warning doesn't take in the ingredients on the next line" {
     )
   ) fails :unclear_warning(_)
 }
+
+// A statement whose bounds are in doubt may go for review, but any sections have to be the true
+// ones.
+fn is_refused_or_split_as(text: Str, expected: Str) -> Bool {
+  (parts(text) catch :unclear_warning(_) { return true }) == expected
+}
+
+test "however a warning ends and a list begins, no ingredient joins the warning" {
+  opening =
+    each("May contain", "Made in a factory that handles", "Not suitable for those who avoid")
+  ending = each("nuts", "nut products", "nut traces", "nuts*", "nuts 1%", "nuts (pecans)", "E220")
+  bound = each("\n", "\n\n", ".", ". ", ".\n")
+  start = each(
+    "pork",
+    "Sliced ham",
+    "baked beans",
+    "20% pork",
+    "*pork",
+    "- pork",
+    "Plant oil",
+    "The ham",
+    "Our sauce",
+    "Ingredients pork",
+    "With egg",
+  )
+  warning = "{opening} {ending}"
+  stop = bound.trim()
+  for text in ["{warning}{bound}{start}, egg", "{warning.upper_ascii()}{bound}{start}, egg"] {
+    expected = "Oil.|<{text[..warning.size]}{stop}>|{start}, egg"
+    expect is_refused_or_split_as("Oil. {text}", expected)
+  }
+}
+
+test "a warning that's wrapped beside a joining word or a comma is still set apart" {
+  warning = each(
+    "May also contain traces of nuts, milk products and other seeds.",
+    "Made in a factory that also handles nuts (e.g. pecans) or eggs.",
+    "Not suitable for people with an allergy to nuts & seeds.",
+  )
+  for at, byte in warning.bytes {
+    if byte != ' ' { continue }
+    expect parts("Oil. {warning[..at]}\n{warning[at + 1..]}") == "Oil.|<{warning}>"
+  }
+}
