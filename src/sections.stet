@@ -236,31 +236,41 @@ fn is_set_apart(sentence: [Token], start: Int) -> Bool {
   before.key == "." or first.key is "this" | "these" or (starts_line and not before.is_separator())
 }
 
-// Looks for signs that a warning lacks its full stop: something like "Contains milk" or "Filling:",
-// two foods with only a line break between them, or a stop that an abbreviation may have taken.
+// Looks for signs that a warning has ended before its sentence does: a line break between words
+// that don't belong together, something like "Contains milk" or "Filling:", or a stop.
 fn may_run_on(warning: [Token]) -> Bool {
   for at in 1..warning.size {
     before = warning[at - 1]
-    follows_food = vocabulary.may_name_food(before) or before.kind is :close(_)
-    if follows_food and warning[at].gap is :line_break and vocabulary.may_name_food(warning[at]) {
-      return true
-    }
-
-    if warning[at].key == "contains" and before.key != "may" { return true }
-    if warning[at].key == ":" and not introduces_list(warning[..at]) { return true }
-    if has_doubtful_stop(warning[..at], warning[at]) { return true }
+    token = warning[at]
+    if token.gap is :line_break and not is_wrapped(before, token) { return true }
+    if token.key == "contains" and before.key != "may" { return true }
+    if vocabulary.is_heading(before) and vocabulary.may_name_food(token) { return true }
+    if token.key == ":" and not introduces_list(warning[..at]) { return true }
+    if has_doubtful_stop(warning[..at], token) { return true }
   }
 
   false
 }
 
-// These words can come last in a sentence, as in "1% max. Sugar", which "incl." and "e.g." can't.
+// A stop is left to has_doubtful_stop.
+fn is_wrapped(before: Token, after: Token) -> Bool {
+  before.key == "." or vocabulary.leads_on(before) or vocabulary.carries_on(after)
+}
+
+// A stop could end the warning, as in "1% max. Sugar", unless it's like the one in "incl." or
+// ".5%".
 fn has_doubtful_stop(before: [Token], next: Token) -> Bool {
   stopped = up_to_stop(before) else return false
-  if next.kind is not :word or ends_with_latin(stopped) { return false }
+  if next.key is "." | "!" | "," | ";" | ":" or next.kind is :close(_) { return false }
   word = stopped[stopped.size - 1]
-  word.key is "g" | "min" | "max" | "warning" | "caution"
-    or (word.key == "inc" and next.text[0] is not 'a'..='z')
+  if is_latin(word, next) or ends_with_latin(stopped) { return false }
+  if next.kind is :number and before[stopped.size].gap is not :touching { return false }
+  match word.key {
+    "eg" | "ie" | "incl" | "approx" => false
+    "min" | "max" => next.kind is not :number
+    "inc" => next.text[0] is not 'a'..='z'
+    else => true
+  }
 }
 
 // The last word may be a noun, as in "the following allergens".

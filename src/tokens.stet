@@ -167,12 +167,13 @@ fn token_size(kind: Kind, rest: [Character]) -> Int {
   }
 }
 
-// A percentage has at most two digits before a decimal comma, so the comma in "E220,2% salt" isn't
-// one.
+// Only 100.0% has more than two digits before its decimals, so the number in "E220,2% salt" or
+// "E220.2% salt" ends at the 0.
 fn number_size(rest: [Character]) -> Int {
   whole = run_size(:number, rest)
   next = rest.get(whole) else return whole
-  if not (next.value == '.' or (next.value == ',' and whole <= 2)) { return whole }
+  is_hundred = next.value == '.' and source.text_of(rest[..whole]) == "100"
+  if not (is_hundred or (next.value is '.' | ',' and whole <= 2)) { return whole }
   fraction = run_size(:number, rest[whole + 1..])
   if fraction == 0 { whole } else { whole + 1 + fraction }
 }

@@ -10,6 +10,7 @@ test "words, numbers and symbols are apart" {
 
 test "an additive's number doesn't run into a percentage after it" {
   expect texts("E220,2% salt") == "E|220|,|2|%|salt"
+  expect texts("E220.2% salt, 100.0%") == "E|220|.|2|%|salt|,|100.0|%"
 }
 
 test "keys ignore capitals, accents and the ways to type one character" {

@@ -38,6 +38,22 @@ const other_boilerplate: List<Text> = [
   "suitable", "for", "in", "on", "a", "an", "the", "same", "shared", "that", "which", "where", "or",
 ]
 
+// A sentence can't end with one of these.
+const leading_words: List<Text> = [
+  "and", "or", "but", "also", "an", "the", "our", "other", "same", "shared", "that", "which",
+  "where", "of", "with", "in", "on", "at", "for", "to", "from", "as", "is", "are", "may", "might",
+  "could", "not", "contain", "contains", "include", "including", "following", "handles",
+  "handling", "processes", "uses",
+]
+
+// A list of ingredients can't begin with one of these, unless it has a capital, as in "With ham".
+const carrying_words: List<Text> = [
+  "and", "or", "but", "also", "that", "which", "where", "of", "with", "in", "on", "at", "for", "to",
+  "from", "as", "is", "are", "contain", "include", "including", "handles", "handling", "processes",
+  "uses", "traces", "products", "allergens", "allergy", "allergies", "sufferers", "facility",
+  "facilities", "factory", "premises", "environment", "equipment",
+]
+
 const abbreviations: List<Text> = ["eg", "ie", "inc", "incl", "approx", "min", "max", "g"]
 
 pub fn opens_warning(run: [Token]) -> Bool {
@@ -55,6 +71,23 @@ pub fn opens_list(token: Token) -> Bool { list_openers.has(token.key) }
 
 // A warning that ends with one of these has been cut short.
 pub fn needs_more(token: Token) -> Bool { opens_list(token) or token.key is "and" | "or" | "&" }
+
+// Whatever comes next belongs with this token. That's so of "a", but not of the A in "vitamin A".
+pub fn leads_on(token: Token) -> Bool {
+  token.kind is :open(_)
+    or token.key is "," | ";" | ":" | "&" | "/"
+    or token.text == "a"
+    or leading_words.has(token.key)
+}
+
+// This token belongs with whatever came before it.
+pub fn carries_on(token: Token) -> Bool {
+  token.kind is :open(_) | :close(_)
+    or token.key is "," | ";" | ":" | "&" | "/" | "." | "!" | "%"
+    or (carrying_words.has(token.key) and not is_capitalized(token))
+}
+
+fn is_capitalized(token: Token) -> Bool { token.text.bytes is ['A'..='Z', 'a'..='z', ..] }
 
 pub fn is_heading(token: Token) -> Bool { token.key is "ingredient" | "ingredients" }
 
