@@ -191,3 +191,15 @@ test "a warning that's wrapped beside a joining word or a comma is still set apa
     expect parts("Oil. {warning[..at]}\n{warning[at + 1..]}") == "Oil.|<{warning}>"
   }
 }
+
+test "the rest of a warning doesn't join the ingredients" {
+  expect parts(
+    each(
+      "Oil. May contain nuts esp. peanuts and milk. Sugar",
+      "Oil. May contain milk, St. Agur cheese, nuts. Sugar",
+      "Oil. Made in a factory in the U.S. that also has nuts. Sugar",
+      "Oil. May contain the following allergens\n\nNuts, milk. Sugar",
+      "Oil. May contain... nuts, milk. Sugar",
+    )
+  ) fails :unclear_warning(_)
+}
