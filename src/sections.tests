@@ -203,3 +203,35 @@ test "the rest of a warning doesn't join the ingredients" {
     )
   ) fails :unclear_warning(_)
 }
+
+test "no abbreviation leaves part of a warning among the ingredients" {
+  warning = each(
+    "May contain nuts {each("esp", "etc", "incl", "eg", "viz", "i.e")}. peanuts and milk.",
+    "May contain {each("St", "Dr", "Mrs", "vit", "veg", "No")}. Agur and milk.",
+    "Made in a factory of Acme {each("Ltd", "Co", "Corp", "Inc", "Bros", "U.S")}. near nuts.",
+    "May contain nuts (pecans, cashews etc.) and milk.",
+    "May contain nuts misc. and milk.",
+  )
+  text = each(warning, warning.upper_ascii())
+  expect is_refused_or_split_as("Oil. {text} Sugar", "Oil.|<{text}>|Sugar")
+}
+
+test "a blank line at any space in a warning leaves none of it among the ingredients" {
+  warning = each(
+    "May contain traces of the following allergens nuts, milk and other seeds.",
+    "Made in a factory that also handles nuts or eggs.",
+    "Not suitable for people with an allergy to nuts & seeds.",
+  )
+  for at, byte in warning.bytes {
+    if byte != ' ' { continue }
+    text = "Oil. {warning[..at]}\n\n{warning[at + 1..]} Sugar"
+    expect is_refused_or_split_as(text, "Oil.|<{warning}>|Sugar")
+  }
+}
+
+test "a whole warning may be followed by any new sentence" {
+  warning = each("May contain nut traces", "May contain vitamin A", "MAY CONTAIN NUTS (PECANS)")
+  stop = each(".", "")
+  next = each("Sugar", "For best results, chill", "ALLERGENS: MILK", "(Keep cold)", "With ham")
+  expect parts("Oil. {warning}{stop}\n\n{next}") == "Oil.|<{warning}{stop}>|{next}"
+}
