@@ -172,8 +172,11 @@ fn find_warning(run: [Token], depths: [Int], first: Int, end: Int) -> Int? {
     fail Review.nested_warning(position)
   }
 
-  is_cut_short = end < run.size and vocabulary.needs_more(run[end - 1])
-  if is_cut_short or may_run_on(run[opener_at..end]) { fail Review.unclear_warning(position) }
+  warning = run[opener_at..end]
+  if may_run_on(warning) or (end < run.size and may_be_cut_short(warning, run[end])) {
+    fail Review.unclear_warning(position)
+  }
+
   if is_nested { return start - 1 }
 
   // In "flour, may contain nuts, milk", the milk could be of either kind.
@@ -234,6 +237,22 @@ fn is_set_apart(sentence: [Token], start: Int) -> Bool {
   first = sentence[start]
   starts_line = first.gap is :line_break | :blank_line and first.text[0] is not 'a'..='z'
   before.key == "." or first.key is "this" | "these" or (starts_line and not before.is_separator())
+}
+
+// Looks for signs that a warning goes on past the stop or the blank line that seems to end it.
+fn may_be_cut_short(warning: [Token], next: Token) -> Bool {
+  last_at = warning.find_last_where(token => token.key is not "." | "!" | "...")
+    else panic("a warning starts with a word")
+  last = warning[last_at]
+  if vocabulary.leads_on(last) or warning.get(last_at - 1)?.key == "following" { return true }
+  if next.key is "and" | "or" | "&" | "that" | "which" { return true }
+  if next.text[0] is 'a'..='z' and vocabulary.carries_on(next) { return true }
+
+  stopped = up_to_stop(warning) else return false
+  word = stopped[stopped.size - 1]
+  is_initial =
+    word.key.size == 1 and next.key.size == 1 and next.kind is :word and next.gap is :touching
+  is_initial or vocabulary.may_be_abbreviation(word)
 }
 
 // Looks for signs that a warning has ended before its sentence does: a line break between words

@@ -56,6 +56,12 @@ const carrying_words: List<Text> = [
 
 const abbreviations: List<Text> = ["eg", "ie", "inc", "incl", "approx", "min", "max", "g"]
 
+// The stop after one of these may or may not end its sentence.
+const doubtful_abbreviations: List<Text> = [
+  "etc", "esp", "viz", "ex", "excl", "no", "vit", "veg", "st", "dr", "mr", "mrs", "co", "corp",
+  "ltd", "pty", "bros", "mfg",
+]
+
 pub fn opens_warning(run: [Token]) -> Bool {
   warning_openers.any(opener => starts_with(run, opener)) or names_workplace(run)
 }
@@ -68,9 +74,6 @@ pub fn closes_warning(run: [Token]) -> Bool {
 pub fn is_lead_in(token: Token) -> Bool { lead_ins.has(token.key) }
 
 pub fn opens_list(token: Token) -> Bool { list_openers.has(token.key) }
-
-// A warning that ends with one of these has been cut short.
-pub fn needs_more(token: Token) -> Bool { opens_list(token) or token.key is "and" | "or" | "&" }
 
 // Whatever comes next belongs with this token. That's so of "a", but not of the A in "vitamin A".
 pub fn leads_on(token: Token) -> Bool {
@@ -92,6 +95,8 @@ fn is_capitalized(token: Token) -> Bool { token.text.bytes is ['A'..='Z', 'a'..=
 pub fn is_heading(token: Token) -> Bool { token.key is "ingredient" | "ingredients" }
 
 pub fn is_abbreviation(token: Token) -> Bool { abbreviations.has(token.key) }
+
+pub fn may_be_abbreviation(token: Token) -> Bool { doubtful_abbreviations.has(token.key) }
 
 // Returns true for a word that could be part of a food's name.
 pub fn may_name_food(token: Token) -> Bool {
