@@ -244,7 +244,9 @@ fn may_be_cut_short(warning: [Token], next: Token) -> Bool {
   last_at = warning.find_last_where(token => token.key is not "." | "!" | "...")
     else panic("a warning starts with a word")
   last = warning[last_at]
-  if vocabulary.leads_on(last) or warning.get(last_at - 1)?.key == "following" { return true }
+  second_last = warning.get(last_at - 1)?.key
+  if vocabulary.leads_on(last) or second_last == "following" { return true }
+  if last.key == "traces" and second_last is some("contain" | "contains") { return true }
   if next.key is "and" | "or" | "&" | "that" | "which" { return true }
   if next.text[0] is 'a'..='z' and vocabulary.carries_on(next) { return true }
 

@@ -96,6 +96,7 @@ test "a warning that a blank line cuts in two goes for review" {
     each(
       "salt, may\n\ncontain nuts",
       "salt. May contain\n\nnuts. Sugar",
+      "salt. May contain traces\n\nNuts. Sugar",
       "salt. May contain nuts and\n\nmilk. Sugar",
       "salt. May contain nuts or\n\nmilk",
       "salt. May contain nuts &\n\nmilk",
