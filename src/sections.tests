@@ -236,3 +236,15 @@ test "a whole warning may be followed by any new sentence" {
   next = each("Sugar", "For best results, chill", "ALLERGENS: MILK", "(Keep cold)", "With ham")
   expect parts("Oil. {warning}{stop}\n\n{next}") == "Oil.|<{warning}{stop}>|{next}"
 }
+
+test "a warning in other words doesn't share a line with the ingredients" {
+  warning = each(
+    "Might also contain nuts.",
+    "May (also) contain nuts.",
+    "Could also contain traces of nuts.",
+    "Contains trace amounts of nuts.",
+    "Manufactured and packed in a facility that handles nuts.",
+  )
+  expect parts("Flour, salt. {warning}") == "Flour, salt.|<{warning}>"
+  expect parts("Flour, salt. Made in a nut-free and gluten-free factory.") fails :unclear_warning(_)
+}
