@@ -248,3 +248,45 @@ test "a warning in other words doesn't share a line with the ingredients" {
   expect parts("Flour, salt. {warning}") == "Flour, salt.|<{warning}>"
   expect parts("Flour, salt. Made in a nut-free and gluten-free factory.") fails :unclear_warning(_)
 }
+
+test "saying that a food may contain something is a warning, whatever comes between the words" {
+  modal = each("May", "Might", "Can", "Could")
+  between =
+    each("", " also", " possibly", " (also)", ", however,", " or may not", " on occasion also")
+  warning = "{modal}{between} {each("contain", "include")} {each("", "traces of ")}nuts, milk."
+  expect parts("Flour, salt. {warning} Sugar") == "Flour, salt.|<{warning}>|Sugar"
+}
+
+test "no sentence about traces, or about where nuts are handled, is left among the ingredients" {
+  verb = each("Made", "Cooked", "Prepared and packed")
+  place = each("in a", "in Joe's", "in a 100% dedicated", "in a nut, egg and milk", "using our")
+  warning = each(
+    "{verb} {place} {each("factory", "facility", "bakery that handles nuts", "equipment")}.",
+    "{each("Contains", "May have", "Has")} {each("nut traces", "a trace of nut", "trace levels of nut")}.",
+    each(
+      "Nuts are handled on site.",
+      "Our bakery also processes nuts.",
+      "From a nut handling bakery.",
+      "Risk of cross-contamination with nuts.",
+      "Possible cross contact with nuts.",
+      "Unsuitable for nut allergy sufferers.",
+      "We cannot guarantee that it's free of nuts.",
+    ),
+  )
+
+  // The first words of a warning's sentence may get a line of their own.
+  found = parts("Flour, salt. {warning} Sugar") catch :unclear_warning(_) { return }
+  expect found.starts_with("Flour, salt.|") and found.ends_with(".>|Sugar")
+}
+
+test "ordinary wording that's like a warning's stays with the ingredients" {
+  text = each(
+    "Sea salt, trace minerals, trace elements",
+    "Tuna in a can, salt. Contains fish.",
+    "Best before May. Sauces contain milk.",
+    "Color (E102, may have an adverse effect on children)",
+    "Pork, salt. Contents may settle. Wash hands after handling.",
+    "Bread made with plant protein, processed cheese",
+  )
+  expect parts(text) == text
+}
