@@ -31,10 +31,11 @@ The table
 - A table is refused if it has no allergens, has a phrase as both allergen and exception, or has a phrase with quotes, a wildcard or the like.
 
 Warnings
-- A warning starts with "may contain", "traces of", "not suitable for", "made in a factory" or a like wording in src/vocabulary.stet, along with a lead-in such as "Allergy advice: this product". It ends with its sentence. At most four words may come between "made in" and "factory".
+- A warning starts with "may contain", "traces of", "not suitable for", "made in a factory" or a like wording in src/vocabulary.stet, along with a lead-in such as "Allergy advice: this product". It ends with its sentence. At most four words may come between "may" and "contain", or between "made in" and "factory".
 - Its allergens are marked and compared too. "Contains milk" isn't a warning.
 - Brackets that hold only a warning and end a sentence are a warning. Any other warning in brackets goes for review.
-- So does a warning with unclear bounds: "flour, may contain nuts, milk", "nuts may be present", one that runs into "Contains" or a heading, one with a line break that has no comma or joining word such as "and" beside it, one that a blank line cuts short, or one that may end at an abbreviation, as in "1% max. Sugar" or "nuts etc. Sugar".
+- So does a sentence that only hints at a warning, by words such as "may be present", "traces", "handles", "factory" or "cross-contamination".
+- So does a warning with unclear bounds: "flour, may contain nuts, milk", one that runs into "Contains" or a heading, one with a line break that has no comma or joining word such as "and" beside it, one that a blank line cuts short, or one that may end at an abbreviation, as in "1% max. Sugar" or "nuts etc. Sugar".
 
 The supplier's emphasis
 - It's the tags b, strong, i, em and u, paired asterisks or underscores, or two capitals in a row, so an acronym is reported too. Footnote asterisks stay on the label, even straight after a closing mark, and so does a single mark between two letters, as in skimmed_milk_powder.

@@ -34,7 +34,7 @@ spec fn is_right(role: Role, run: [Token], start: Int, end: Int) -> Bool {
 
 spec fn has_no_warning(run: [Token], start: Int, end: Int) -> Bool {
   0 <= start <= end <= run.size and every at in start..end {
-    not vocabulary.opens_warning(run[at..]) and not vocabulary.closes_warning(run[at..])
+    not vocabulary.opens_warning(run[at..]) and not vocabulary.hints_at_warning(run[at..])
   }
 }
 
@@ -198,7 +198,7 @@ fn find_opener(run: [Token], first: Int, end: Int) -> Int? {
   for at in first..end {
     opens = vocabulary.opens_warning(run[at..])
     if opens and vocabulary.opens_warning(run[at..end]) { return at }
-    if opens or vocabulary.closes_warning(run[at..]) {
+    if opens or vocabulary.hints_at_warning(run[at..]) {
       fail Review.unclear_warning(run[at].position)
     }
   }

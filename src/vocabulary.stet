@@ -1,10 +1,42 @@
 // The English that statements use around the names of their ingredients.
 import ./tokens { Token }
 
+const max_tokens_before_contain = 4
+
 const warning_openers: List<Text> = [
-  "may contain", "may also contain", "may still contain", "may contains", "might contain",
-  "can contain", "could contain", "may include", "contains traces", "traces of", "traces :",
+  "may contains",
+  "contains traces",
+  "contains a trace",
+  "contains trace amounts",
+  "may have traces",
+  "traces of",
+  "traces :",
   "not suitable for",
+  "unsuitable for",
+]
+
+// These point to a warning, but not to where it starts, as in "nuts may be present".
+const warning_hints: List<Text> = [
+  "may be present",
+  "may also be present",
+  "may also contains",
+  "traces",
+  "trace of",
+  "trace amount",
+  "trace amounts",
+  "trace levels",
+  "trace quantities",
+  "contamination",
+  "cross contact",
+  "cannot guarantee",
+  "handles",
+  "handled",
+  "processes",
+  "facility",
+  "facilities",
+  "factory",
+  "premises",
+  "equipment",
 ]
 
 // These make up warnings such as "packed in a bakery that handles nuts".
@@ -63,12 +95,14 @@ const doubtful_abbreviations: List<Text> = [
 ]
 
 pub fn opens_warning(run: [Token]) -> Bool {
-  warning_openers.any(opener => starts_with(run, opener)) or names_workplace(run)
+  says_may_contain(run)
+    or names_workplace(run)
+    or warning_openers.any(opener => starts_with(run, opener))
 }
 
-// Such a warning names its allergens first, as in "nuts may be present".
-pub fn closes_warning(run: [Token]) -> Bool {
-  starts_with(run, "may be present") or starts_with(run, "may also be present")
+pub fn hints_at_warning(run: [Token]) -> Bool {
+  warning_hints.any(hint => starts_with(run, hint))
+    or (run is [first, second, ..] and first.key == "handling" and workplaces.has(second.key))
 }
 
 pub fn is_lead_in(token: Token) -> Bool { lead_ins.has(token.key) }
@@ -120,10 +154,28 @@ fn starts_with(run: [Token], phrase: Str) -> Bool {
   true
 }
 
+// Other words may come between the two, as in "might also contain" or "may, however, include".
+fn says_may_contain(run: [Token]) -> Bool {
+  if run.first()?.key is not some("may" | "might" | "can" | "could") { return false }
+  for token in run[1..].first_items(max_tokens_before_contain + 1) {
+    if token.key is "contain" | "include" { return true }
+    if token.kind is not :word and token.key is not "," | "-" | "(" | ")" { break }
+  }
+
+  false
+}
+
+// If these tokens start with words like "made in" or "made and packed in", returns the rest.
+fn after_made_in(run: [Token]) -> [Token]? {
+  if not making_verbs.has((try run.first()).key) { return none }
+  has_two_verbs =
+    run is [_, joint, verb, ..] and joint.key is "and" | "&" and making_verbs.has(verb.key)
+  at = if has_two_verbs { 3 } else { 1 }
+  if (try run.get(at)).key is "in" | "on" | "at" { run[at + 1..] } else { none }
+}
+
 fn names_workplace(run: [Token]) -> Bool {
-  [verb, preposition, ..] = run else return false
-  if not (preposition.key is "in" | "on" | "at" and making_verbs.has(verb.key)) { return false }
-  rest = run[2..]
+  rest = after_made_in(run) else return false
   var words = 0
   for at, token in rest {
     // Tuna that's "packed in plant oil" has no warning.
