@@ -47,3 +47,9 @@ test "a statement with no ingredients goes for review" {
     each("", " \n", "Ingredients:", "May contain nuts.", "()")
   ) fails :no_ingredients
 }
+
+test "a comma elsewhere doesn't excuse a list that has an ingredient on each line" {
+  expect allergens_by_role(
+    each("Cocoa\nButter\nSugar\n\nContains egg, soy.", "Cake (cocoa\nbutter\nsugar)")
+  ) fails :unseparated_lines(_)
+}
