@@ -53,3 +53,42 @@ test "a comma elsewhere doesn't excuse a list that has an ingredient on each lin
     each("Cocoa\nButter\nSugar\n\nContains egg, soy.", "Cake (cocoa\nbutter\nsugar)")
   ) fails :unseparated_lines(_)
 }
+
+table Item | text: Str {
+  cocoa    | "cocoa"
+  butter   | "Butter"
+  tartar   | "cream of tartar"
+  pork     | "20% pork*"
+  oil      | "oil (palm)"
+}
+
+table Setting | before: Str                    | after: Str {
+  bare        | ""                             | ""
+  headed      | "Ingredients:\n"               | "\nflour, enriched"
+  declared    | ""                             | "\n\nContains egg, soy."
+  nested      | "Salt, cake ("                 | "), egg"
+  second      | "Bread: flour, salt\n\n"       | "."
+  warned      | "Oil, egg. May contain nut.\n" | ""
+}
+
+type Items = List<Item> where 3 <= it.size <= 6
+
+test "a list on several lines gets a label only if it has commas, wherever it is" (
+  items: Items,
+  setting: Setting,
+) {
+  names = items.map(item => item.text)
+  expect allergens_by_role(
+    "{setting.before}{names.join("\n")}{setting.after}"
+  ) fails :unseparated_lines(_)
+  expect allergens_by_role("{setting.before}{names.join(",\n")},{setting.after}")
+    == allergens_by_role("{setting.before}{names.join(", ")},{setting.after}")
+}
+
+test "a list that's wrapped at any one space keeps its allergens" {
+  text = "Ingredients: cocoa butter, cake (egg, cream of tartar), salt. Store in a cool dry place."
+  for at, byte in text.bytes {
+    if byte != ' ' { continue }
+    expect allergens_by_role("{text[..at]}\n{text[at + 1..]}") == "ingredients: egg"
+  }
+}
