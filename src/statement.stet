@@ -9,6 +9,8 @@ import ./source { Character }
 import ./tokens { Token }
 import ./vocabulary
 
+const max_words_on_lone_line = 3
+
 // A section whose words have been looked up in the table.
 pub data Paragraph { role: Role, words: List<Judged> }
 
@@ -60,6 +62,10 @@ pub fn parse(bytes: [u8], listed: Table) -> List<Paragraph> {
   check_ingredients(
     found.filter(section => section.role is :ingredients).flat_map(section => section.tokens)
   )
+  for section in found {
+    if section.role is :ingredients { check_no_lone_lines(section.tokens) }
+  }
+
   paragraphs = found.map(section => Paragraph {
     role: section.role,
     words: matching.judge(section.tokens, listed),
@@ -122,4 +128,30 @@ fn check_ingredients(run: [Token]) {
       fail Review.unseparated_lines(run[at].position)
     }
   }
+}
+
+// A line that has only a food's name wasn't ended for lack of room, so it may be a whole
+// ingredient.
+fn check_no_lone_lines(run: [Token]) {
+  var line_start = 0
+  for at in 1..run.size {
+    next = run[at]
+    if next.gap is not :line_break | :blank_line { continue }
+    may_start_ingredient = next.kind is :word | :number
+      and not vocabulary.carries_on(next)
+      and not vocabulary.is_heading(next)
+    if may_start_ingredient and is_lone_name(run[line_start..at]) {
+      fail Review.unseparated_lines(next.position)
+    }
+
+    line_start = at
+  }
+}
+
+fn is_lone_name(line: [Token]) -> Bool {
+  line.any(token => vocabulary.may_name_food(token))
+    and line.count(token => token.kind is :word) <= max_words_on_lone_line
+    and not line.any(token => token.key is "," | ";" | ":" | "." | "!")
+    and line.count(token => token.kind is :open(_)) == line.count(token => token.kind is :close(_))
+    and not vocabulary.leads_on(line[line.size - 1])
 }
