@@ -92,3 +92,9 @@ test "a list that's wrapped at any one space keeps its allergens" {
     expect allergens_by_role("{text[..at]}\n{text[at + 1..]}") == "ingredients: egg"
   }
 }
+
+test "an allergen that a hyphen splits goes for review" {
+  expect allergens_by_role(
+    each("salt, al- monds", "salt, E-\n220", "salt, <b>al\u{ad}</b>\n<b>monds</b>")
+  ) fails :split_word(_)
+}
