@@ -98,3 +98,32 @@ test "an allergen that a hyphen splits goes for review" {
     each("salt, al- monds", "salt, E-\n220", "salt, <b>al\u{ad}</b>\n<b>monds</b>")
   ) fails :split_word(_)
 }
+
+test "wherever a hyphen splits an allergen, it's found or the statement goes for review" {
+  word = each("almonds", "BUTTER", "E220", "peanut")
+  (open, close) = each(("", ""), ("<b>", "</b>"), ("**", "**"), ("", "\u{200b}"))
+  (hyphen, gap) = each(
+    ("-", ""),
+    ("-", " "),
+    (" -", "\n"),
+    ("-", "\n"),
+    ("\u{2010}", " \r\n"),
+    ("\u{ad}", ""),
+    ("\u{ad}", "\n"),
+  )
+  for at in 1..word.size {
+    split = if gap == "" {
+      "{open}{word[..at]}{hyphen}{word[at..]}{close}"
+    } else {
+      "{open}{word[..at]}{hyphen}{close}{gap}{open}{word[at..]}{close}"
+    }
+
+    found = allergens_by_role("salt, {split}") catch :split_word(_) { continue }
+    expect found != "ingredients: "
+  }
+}
+
+test "a hyphen between two words gets a label" {
+  expect allergens_by_role("Icing- sun-dried figs - E-220, pea-nut, cocoa-butter")
+    == "ingredients: E 220 nut"
+}
