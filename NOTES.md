@@ -47,5 +47,5 @@ These also go for review
 - A word that's wider than the label.
 - A statement with no ingredients, or whose ingredients are on several lines with no commas.
 - A line of up to three words with no punctuation, such as "Butter", if another food may start on the next line.
-- A word that's hyphenated across two lines, even by a soft hyphen or over a blank line, since it could be an allergen.
+- A word that's hyphenated across two lines, even by a soft hyphen or over a blank line, since it could be an allergen. So does a hyphen within a line if it hides an allergen, as in "al- monds" or "E - 220".
 - Text that isn't UTF-8, or has control characters or HTML other than those tags.

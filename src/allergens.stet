@@ -36,6 +36,16 @@ pub fn parse(text: Str) -> Table {
   listed
 }
 
+// The keys that are in any allergen's phrases.
+pub fn Table.allergen_words(self) -> Set<Text> {
+  var words = Set<Text>()
+  for phrase, meaning in @phrases {
+    if meaning is :allergen(_) { words.extend(phrase) }
+  }
+
+  words
+}
+
 // The positions of the tokens that take part in a match. That's all but a hyphen that touches both
 // its neighbors, so "cocoa-butter" is "cocoa butter" and "cocoa - butter" isn't.
 pub spec fn compared(run: [Token]) -> [Int] {

@@ -57,7 +57,7 @@ test "each reason for review is explained, with its place" with scenarios {
   (input, reason) = each(
     ("oil\u{1b}", "the character at 1:4 can't be printed"),
     ("oil<br>", "the markup at 1:4 isn't a known emphasis mark"),
-    ("al-\nmond", "the hyphen at 1:3 may split a word across two lines"),
+    ("al-\nmond", "the hyphen at 1:3 may split a word in two"),
     ("oil\nsalt", "there are no commas to show whether 2:1 starts a new ingredient"),
     ("Ingredients:", "the statement has no ingredients"),
     ("oil (may contain nuts), salt", "the warning at 1:6 is inside an ingredient's brackets"),

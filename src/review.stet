@@ -21,7 +21,7 @@ pub fn Review.message(self) -> Text {
     :not_utf8 => "the statement isn't UTF-8 text"
     :unprintable(at) => "the character at {at} can't be printed"
     :unknown_markup(at) => "the markup at {at} isn't a known emphasis mark"
-    :split_word(at) => "the hyphen at {at} may split a word across two lines"
+    :split_word(at) => "the hyphen at {at} may split a word in two"
     :unseparated_lines(at) => "there are no commas to show whether {at} starts a new ingredient"
     :no_ingredients => "the statement has no ingredients"
     :unclosed_bracket(at) => "the bracket at {at} is never closed"

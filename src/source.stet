@@ -67,8 +67,18 @@ fn shown(c: Char, after: [Char]) -> Char? {
 
 fn ends_line(c: Char) -> Bool { c is '\n'..='\r' | '\u{85}' | '\u{2028}' | '\u{2029}' }
 
+// This looks past what a reader wouldn't see, which includes the supplier's emphasis marks.
 fn is_at_line_end(rest: [Char]) -> Bool {
-  rest.first_where(c => ends_line(c) or not c.is_space()) is some(next) and ends_line(next)
+  var is_in_tag = false
+  for c in rest {
+    if ends_line(c) { return true }
+    is_mark = c is '*' | '_' | '<' or (is_in_tag and c is '/' | '>' | 'a'..='z' | 'A'..='Z')
+    is_unseen = c.is_space() or (c != soft_hyphen and unicode.is_default_ignorable(c))
+    if not is_mark and not is_unseen { return false }
+    is_in_tag = c == '<' or (is_in_tag and c != '>')
+  }
+
+  false
 }
 
 // An accent counts as a letter. A raised letter doesn't, since it points to a footnote.

@@ -71,6 +71,11 @@ pub fn parse(bytes: [u8], listed: Table) -> List<Paragraph> {
     words: matching.judge(section.tokens, listed),
   })
 
+  allergen_words = listed.allergen_words()
+  for paragraph in paragraphs {
+    check_no_allergen_is_split(paragraph.words, listed, allergen_words)
+  }
+
   proof flat_map_same(
     paragraphs,
     paragraph => paragraph.words.map(word => word.token),
@@ -105,9 +110,25 @@ fn check_words_are_whole(run: [Token]) {
     hyphen = run[at - 1]
     ends_word = hyphen.key == "-" and hyphen.gap is :touching and run[at - 2].kind is :word
     starts_line = run[at].gap is :line_break | :blank_line
-    if ends_word and starts_line and run[at].kind is :word and run[at].key != "and" {
+    if ends_word and starts_line and run[at].kind is :word | :number and run[at].key != "and" {
       fail Review.split_word(hyphen.position)
     }
+  }
+}
+
+// Text that's pasted from a page keeps such a hyphen but may lose the line break, as in "al- monds"
+// or "E- 220".
+fn check_no_allergen_is_split(words: [Judged], listed: Table, allergen_words: Set<Text>) {
+  for at in 2..words.size {
+    hyphen = words[at - 1].token
+    if hyphen.key != "-" or words[at - 2].is_allergen() or words[at].is_allergen() { continue }
+    first = words[at - 2].token
+    second = words[at].token
+    is_range = first.kind is :number and words.get(at - 3)?.token.key != "e"  // as in "2-20%"
+    splits_word = not is_range and allergen_words.has("{first.key}{second.key}")
+    splits_phrase = words[at].decider is none
+      and listed.phrases.get([first.key, second.key]) is some(:allergen(_))
+    if splits_word or splits_phrase { fail Review.split_word(hyphen.position) }
   }
 }
 

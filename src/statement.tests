@@ -124,6 +124,6 @@ test "wherever a hyphen splits an allergen, it's found or the statement goes for
 }
 
 test "a hyphen between two words gets a label" {
-  expect allergens_by_role("Icing- sun-dried figs - E-220, pea-nut, cocoa-butter")
-    == "ingredients: E 220 nut"
+  expect allergens_by_role("Icing- sun-dried figs - cocoa-butter, oil (2-20%), E-220")
+    == "ingredients: E220"
 }

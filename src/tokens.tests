@@ -35,13 +35,21 @@ test "every visible character is kept, in order" (text: Text) {
   var visible = ""
   for (at, c) in unicode.char_indices(text) {
     if c == '\u{ad}' {
+      var in_tag = false
       for next in text[at + c.utf8_size()..].chars {
         if "\n\u{b}\u{c}\r\u{85}\u{2028}\u{2029}".contains("{next}") {
           visible.add("-")
           break
         }
 
-        if not next.is_space() { break }
+        if next == '<' or (in_tag and next == '>') {
+          in_tag = next == '<'
+          continue
+        }
+
+        if in_tag and next.lower_ascii() is 'a'..='z' | '/' { continue }
+        if next.is_space() or next is '*' | '_' { continue }
+        if next == '\u{ad}' or not unicode.is_default_ignorable(next) { break }
       }
     }
 
