@@ -71,3 +71,7 @@ test "other markup goes for review" {
     )
   ) fails :unknown_markup(_)
 }
+
+test "emphasis may start with a number" {
+  expect stripped("preservative (**220**), **2% milk**") == "preservative ([220]), [2% milk]"
+}
