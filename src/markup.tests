@@ -75,3 +75,11 @@ test "other markup goes for review" {
 test "emphasis may start with a number" {
   expect stripped("preservative (**220**), **2% milk**") == "preservative ([220]), [2% milk]"
 }
+
+test "paired marks mean the same as tags, whatever they're around" {
+  mark = each("*", "**", "_", "__")
+  wording = each("milk", "220", "2% milk", "(milk)", "[E220]", "\"milk\"", "“milk”", "éclair")
+  (before, after) = each(("", ""), ("salt*, ", ", oil*"), ("salt,", "."), ("salt (", ")"))
+  expect stripped("{before}{mark}{wording}{mark}{after}") == "{before}[{wording}]{after}"
+  expect stripped("{before}<b>{wording}</b>{after}") == "{before}[{wording}]{after}"
+}
