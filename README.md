@@ -41,7 +41,7 @@ NOTES.md says what counts as a warning or as a supplier's emphasis, and what els
 
 These hold for every statement and every table, from the statement's bytes to the text that's printed. The numbers are those of the rules in NOTES.md, and each rule says where its proof stops.
 
-1. **The wording is kept.** The label has the statement's characters in their order, and adds only its own marks and line breaks. That leaves out white space, invisible characters, emphasis tags, asterisks and underscores. Words with white space between them stay apart. If no asterisk or underscore comes just before a letter, they're all kept too. Otherwise, telling a footnote's from the supplier's emphasis is only tested.
+1. **The wording is kept.** The label has the statement's characters in their order, and adds only its own marks and line breaks. That leaves out white space, invisible characters, emphasis tags, asterisks and underscores. Words with white space between them stay apart. If no asterisk or underscore comes just before a letter, a digit, a bracket or a quote, they're all kept too. Otherwise, telling a footnote's from the supplier's emphasis is only tested.
 2. **The label fits.** No line's words and spaces take more columns than the label has, counted as a terminal would, and there are no more lines than it holds. Where a line may break, and taking the fewest lines, are only tested.
 3. **The longest phrase decides.** Of the table's phrases that cover a word, within its list of ingredients or its warning, none is overlooked, and an exception hides an allergen only if it's longer. The label's marks are around just the words that this makes allergens. Reading the table, adding its plurals, finding where a word ends, and ignoring capitals and accents are only tested.
 4. **Warnings have their own lines.** No wording that's recognized as a warning starts on a line of ingredients. A warning's lines hold just that wording, any lead-in and the rest of its sentence. Which wordings and lead-ins are recognized is only tested. So is most of where a sentence ends, and sending a warning with unclear bounds for review.

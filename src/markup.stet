@@ -26,7 +26,11 @@ pub spec fn untagged(rest: [Char]) -> [Char] {
 pub spec fn unstarred(run: [Char]) -> [Char] { run.filter(c => c is not '*' | '_') }
 
 spec fn has_mark_before_word(run: [Char]) -> Bool {
-  any at in 1..run.size { run[at - 1] is '*' | '_' and source.is_letter(run[at]) }
+  any at in 1..run.size { run[at - 1] is '*' | '_' and may_start_wording(run[at]) }
+}
+
+fn may_start_wording(c: Char) -> Bool {
+  source.is_letter(c) or c is '0'..='9' | '(' | '[' | '{' | '"' | '“' | '‘'
 }
 
 // Removes the marks, and sets `is_marked` on what they enclosed.
@@ -40,7 +44,7 @@ pub fn strip(characters: [Character]) -> List<Character> {
     brackets_in(values(result)) == brackets_in(values(characters))
   }
 
-  // If no mark comes just before a letter, as in "sugar*, cocoa**", they all stay.
+  // If no mark comes just before any wording, as in "sugar*, cocoa**", they all stay.
   claim if succeeds and not has_mark_before_word(untagged(values(characters))) {
     values(result) == untagged(values(characters))
   }
@@ -164,7 +168,11 @@ fn pairs(characters: [Character]) -> List<Pair> {
     size = characters[at..].find_where(next => next.value != c) else (characters.size - at)
     mark = Mark { value: c, start: at, size }
     before = characters.get(at - 1)?.value else ' '
-    starts_word = characters.get(at + size) is some(next) and source.is_letter(next.value)
+    after = characters.get(at + size)?.value else ' '
+
+    // Before a number or a bracket, a mark that touches a word is that word's, as in "sugar**5%".
+    is_set_off = before.is_space() or before is ',' | ';' | ':' | '(' | '[' | '{'
+    starts_word = source.is_letter(after) or (is_set_off and may_start_wording(after))
     at += size
 
     // In "skimmed_milk_powder", taking the marks out would run three words into one.
