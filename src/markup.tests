@@ -83,3 +83,8 @@ test "paired marks mean the same as tags, whatever they're around" {
   expect stripped("{before}{mark}{wording}{mark}{after}") == "{before}[{wording}]{after}"
   expect stripped("{before}<b>{wording}</b>{after}") == "{before}[{wording}]{after}"
 }
+
+test "footnotes on either side of a bracket or a blank line aren't emphasis" {
+  text = each("*MILK (CREAM*)", "chocolate (*cocoa) sugar*", "**Fair trade\n\nIcing: sugar**")
+  expect stripped(text) == text
+}
