@@ -88,3 +88,33 @@ test "footnotes on either side of a bracket or a blank line aren't emphasis" {
   text = each("*MILK (CREAM*)", "chocolate (*cocoa) sugar*", "**Fair trade\n\nIcing: sugar**")
   expect stripped(text) == text
 }
+
+table Link   | text: Str {
+  comma      | ", "
+  semicolon  | "; "
+  stop       | ". "
+  round      | " ("
+  square     | "\u{ff3b}"
+  blank_line | "\n \n"
+}
+
+table Food | text: Str {
+  plain    | "salt"
+  before   | "*salt"
+  after    | "salt*"
+}
+
+test "a footnote on any ingredient stays, however deep the brackets go" (
+  items: List<(Link, Food)>,
+) {
+  var text = "*oil"
+  for (link, food) in items { text.add("{link.text}{food.text}") }
+  expect stripped(text) == text
+  expect stripped("(*oil) {text[1..]}") == "(*oil) {text[1..]}"
+}
+
+test "emphasis may have whole brackets or a line break in it" {
+  expect stripped("*milk (whole)*, *egg [free range] yolk*")
+    == "[milk (whole)], [egg [free range] yolk]"
+  expect stripped("**milk\npowder**, **milk (whole**)") == "[milk\npowder], [milk (whole])"
+}
