@@ -5,7 +5,7 @@
 - **Should a label tidy the supplier's capitals?** It keeps them, since no rule can tell SUGAR from EDTA, or Salt from Parma.
 - **What if two overlapping phrases are equally long?** Length is counted in words, and an allergen wins a tie with an exception.
 - **What about a may-contain warning in the middle of the ingredients?** Moving it would reorder the wording, so the label goes for review.
-- **Is `*sugar (cane*)` emphasis, or two footnotes?** An asterisk before a word and one after it, within one ingredient, are read as emphasis. They come off the label, and the words are reported unless they're allergens.
+- **Is `*cane sugar*` emphasis, or two footnotes?** An asterisk before a word and one after it, within one ingredient and the same brackets, are read as emphasis. They come off the label, and the words are reported unless they're allergens.
 
 ## Rules that must always hold
 1. No ingredient is dropped, changed or reordered. A label that can't hold them all goes for review.

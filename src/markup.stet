@@ -1,6 +1,7 @@
 // Reads the supplier's own emphasis marks: tags such as <b>, and pairs of asterisks or underscores.
 import ./review { Review }
 import ./source { Character, brackets_in, values }
+import ./tokens
 
 const emphasis_tags: List<Text> = ["b", "strong", "i", "em", "u"]
 
@@ -141,10 +142,10 @@ fn without_pairs(take characters: List<Character>) -> List<Character> {
 }
 
 // A run of asterisks, or one of underscores.
-data Mark { value: Char, start: Int, size: Int }
+data Mark { value: Char, start: Int, size: Int, depth: Int }
 
 // Asterisks also point to footnotes, and those have to stay. So a pair is within one sentence, and
-// a pair of single ones is within one ingredient.
+// a pair of single ones is within one ingredient and the same brackets.
 fn pairs(characters: [Character]) -> List<Pair> {
   claim every pair in result {
     are_marks(characters, pair.open, pair.size) and are_marks(characters, pair.close, pair.size)
@@ -152,21 +153,26 @@ fn pairs(characters: [Character]) -> List<Pair> {
 
   claim has_mark_before_word(values(characters)) or result.is_empty()
 
-  var found = List<Pair>(), openers = List<Mark>(), at = 0
+  var found = List<Pair>(), openers = List<Mark>(), depth = 0, at = 0
   while at < characters.size {
     invariant every opener in openers { are_marks(characters, opener.start, opener.size) }
     invariant has_mark_before_word(values(characters)) or (openers.is_empty() and found.is_empty())
 
     c = characters[at].value
     if c is not '*' | '_' {
-      if c is ',' | ';' { openers.retain(opener => opener.size > 1) }
-      if c.is_space() and at > 0 and characters[at - 1].value == '.' { openers.clear() }
+      kind = tokens.kind_of(c)
+      if kind is :open(_) { depth += 1 } else if kind is :close(_) { depth -= 1 }
+      if c is ',' | ';' or kind is :close(_) {
+        openers.retain(opener => opener.size > 1 or (kind is :close(_) and opener.depth <= depth))
+      }
+
+      if ends_sentence(characters[..at], c) { openers.clear() }
       at += 1
       continue
     }
 
     size = characters[at..].find_where(next => next.value != c) else (characters.size - at)
-    mark = Mark { value: c, start: at, size }
+    mark = Mark { value: c, start: at, size, depth }
     before = characters.get(at - 1)?.value else ' '
     after = characters.get(at + size)?.value else ' '
 
@@ -190,6 +196,13 @@ fn pairs(characters: [Character]) -> List<Pair> {
   found
 }
 
+// This is true of the space after a stop, and of the end of a blank line.
+fn ends_sentence(before: [Character], c: Char) -> Bool {
+  if c.is_space() and before.last()?.value == '.' { return true }
+  c == '\n'
+    and before.last_where(last => last.value == '\n' or not last.value.is_space())?.value == '\n'
+}
+
 spec fn are_marks(characters: [Character], start: Int, size: Int) -> Bool {
   0 <= start <= start + size <= characters.size
     and every at in start..start + size { characters[at].value is '*' | '_' }
@@ -197,9 +210,13 @@ spec fn are_marks(characters: [Character], start: Int, size: Int) -> Bool {
 
 // A closing mark may run into a footnote's, as in "**milk***".
 fn closed_by(mark: Mark, openers: [Mark], starts_word: Bool) -> Int? {
-  equal = openers.find_where(opener => opener.value == mark.value and opener.size == mark.size)
+  equal = openers.find_where(opener => may_pair(opener, mark) and opener.size == mark.size)
   if equal is not none or starts_word { return equal }
-  openers.find_last_where(opener => opener.value == mark.value and opener.size < mark.size)
+  openers.find_last_where(opener => may_pair(opener, mark) and opener.size < mark.size)
+}
+
+fn may_pair(opener: Mark, mark: Mark) -> Bool {
+  opener.value == mark.value and (opener.size > 1 or opener.depth == mark.depth)
 }
 
 // Looks for a tag such as <br>, or an entity such as &egrave;.

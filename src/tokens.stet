@@ -138,7 +138,7 @@ table widened(gap: Gap, is_line_break: Bool) -> Gap {
 }
 
 // Each bracket also has a full-width form.
-fn kind_of(c: Char) -> Kind {
+pub fn kind_of(c: Char) -> Kind {
   match c {
     '(' | '\u{ff08}' => :open(:round)
     ')' | '\u{ff09}' => :close(:round)
