@@ -290,3 +290,9 @@ test "ordinary wording that's like a warning's stays with the ingredients" {
   )
   expect parts(text) == text
 }
+
+test "a bullet, a quote or a footnote's mark stays with its own sentence" {
+  expect parts("Oil.\n• May contain nuts.") == "Oil.|<• May contain nuts.>"
+  expect parts("\"Oil. May contain nuts.\"") == "\"Oil.|<May contain nuts.\">"
+  expect parts("Oil.* May contain nuts.") == "Oil.*|<May contain nuts.>"
+}
