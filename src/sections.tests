@@ -296,3 +296,30 @@ test "a bullet, a quote or a footnote's mark stays with its own sentence" {
   expect parts("\"Oil. May contain nuts.\"") == "\"Oil.|<May contain nuts.\">"
   expect parts("Oil.* May contain nuts.") == "Oil.*|<May contain nuts.>"
 }
+
+test "the signs around a sentence stay with it, on either side of a warning" {
+  (open, close) = each(
+    ("", ""),
+    ("• ", ""),
+    ("- ", ""),
+    ("*", ""),
+    ("**", ""),
+    ("¹", ""),
+    ("\"", "\""),
+    ("“", "”"),
+    ("‘", "’"),
+    ("", "*"),
+    ("", "**"),
+    ("", "†"),
+    ("", "¹"),
+    ("(", ")*"),
+  )
+  gap = each(" ", "\n", "\n\n")
+  list = "{open}Oil, salt.{close}"
+  warning = "{open}May contain nuts, milk.{close}"
+  expect parts("{list}{gap}{warning}{gap}{list}") == "{list}|<{warning}>|{list}"
+}
+
+test "a mark between a stop and a word is the word's" {
+  expect parts("Oil.*May contain nuts.**Organic") == "Oil.|<*May contain nuts.>|**Organic"
+}
