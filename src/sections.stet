@@ -1,7 +1,7 @@
 // Tells a statement's may-contain warnings from its ingredients.
 import ./brackets
 import ./review { Review }
-import ./tokens { Token }
+import ./tokens { Gap, Token }
 import ./vocabulary
 
 pub type Role = ingredients | warning
@@ -49,12 +49,15 @@ spec fn begins_as_warning(run: [Token], start: Int, end: Int) -> Bool {
 spec fn may_lead_in(token: Token) -> Bool {
   vocabulary.is_lead_in(token)
     or token.kind is :open(_)
-    or token.key is "product" | "products" | ":" | "-" | "–" | "!" | "." | "*" | "†"
+    or (token.kind is :symbol and not token.is_separator())
+    or token.key is "product" | "products" | ":" | "-" | "!" | "." | "*"
 }
 
 spec fn is_sentence_end(run: [Token], at: Int) -> Bool {
   at == run.size
-    or (0 < at < run.size and brackets.depth_at(run, at) == 0 and ends_sentence(run[..at], run[at]))
+    or (0 < at < run.size
+      and brackets.depth_at(run, at) == 0
+      and ends_sentence(run[..at], run[at..]))
 }
 
 pub fn split(run: [Token]) -> List<Section> {
@@ -71,7 +74,10 @@ pub fn split(run: [Token]) -> List<Section> {
     invariant is_placed(sections, run, placed) and has_no_warning(run, placed, start)
     invariant every at in start + 1..end { not is_sentence_end(run, at) }
 
-    if end < run.size and (depths[end] > 0 or not ends_sentence(run[..end], run[end])) { continue }
+    if end < run.size and (depths[end] > 0 or not ends_sentence(run[..end], run[end..])) {
+      continue
+    }
+
     if find_warning(run, depths, start, end) is some(warning_at) {
       // Words before a warning in its sentence could be of either kind, so they get their own line.
       place(edit sections, :ingredients, run, placed, start)
@@ -104,32 +110,42 @@ fn place(edit sections: List<Section>, role: Role, run: [Token], start: Int, end
   if start < end { sections.push(Section { role, tokens: run[start..end] }) }
 }
 
-fn ends_sentence(before: [Token], next: Token) -> Bool {
-  require before.size > 0
+fn ends_sentence(before: [Token], after: [Token]) -> Bool {
+  require before.size > 0, after.size > 0
 
   // Only a stop or a blank line ends a sentence.
   claim if result {
-    next.gap is :blank_line or before.last_items(2).any(token => token.key is "." | "!")
+    after[0].gap is :blank_line or any at, stop in before {
+      stop.key is "." | "!" and before[at + 1..].all(token => may_follow_stop(token))
+    }
   }
 
   // A full stop between two words does end one, except after an abbreviation or beside a letter.
   claim if before.last_items(2) is [word, stop]
       and stop.key == "."
       and stop.kind is :symbol
-      and next.kind is :word {
+      and after[0].kind is :word {
     result
       or word.key.size == 1
       or vocabulary.is_abbreviation(word)
       or word.key is "warning" | "caution"
-      or next.key.size == 1
+      or after[0].key.size == 1
   }
 
+  next = after[0]
   last = before[before.size - 1]
   if next.key is "." | "!" | "," | ";" | ":" { return false }
   if next.kind is :number and next.gap is :touching { return false }  // as in ".5%"
   if next.gap is :blank_line { return last.key is not "," | ";" | ":" }
+  if is_closing_sign(last) and next.gap is :touching { return false }
   stopped = up_to_stop(before) else return false
   word = stopped[stopped.size - 1]
+
+  // The asterisk is the first sentence's in "oil.* Salt", and the second's in "oil.*Organic".
+  if is_closing_sign(next)
+      and after.first_where(token => not is_closing_sign(token))?.gap != Gap.touching {
+    return false
+  }
 
   // Neither "e.g." nor "i.e." ends a sentence, and nor does "Warning!".
   not is_latin(word, next)
@@ -138,10 +154,20 @@ fn ends_sentence(before: [Token], next: Token) -> Bool {
     and not vocabulary.is_abbreviation(word)
 }
 
-// If these tokens end with a stop, or a stop and a bracket, returns those before it.
+// If these tokens end with a stop and any brackets or signs that follow it, returns those before
+// it.
 fn up_to_stop(run: [Token]) -> [Token]? {
-  size = run.size - if run[run.size - 1].kind is :close(_) { 2 } else { 1 }
+  size = try run.find_last_where(token => not may_follow_stop(token))
   if size > 0 and run[size].key is "." | "!" { run[..size] } else { none }
+}
+
+fn may_follow_stop(token: Token) -> Bool { token.kind is :close(_) or is_closing_sign(token) }
+
+// A quote or a footnote's mark, which touches what's before it. A raised digit is a symbol.
+fn is_closing_sign(token: Token) -> Bool {
+  token.kind is :symbol
+    and token.gap is :touching
+    and (token.key is "\"" | "'" | "*" | "†" or token.key.bytes is ['0'..='9'])
 }
 
 fn ends_with_latin(run: [Token]) -> Bool {
@@ -214,10 +240,14 @@ fn lead_in_start(sentence: [Token], opener_at: Int) -> Int {
   for at, token in reverse sentence[..opener_at] {
     // "Product" joins the warning after "this", but not in the ingredient "egg product".
     if at > 0 and token.key is "product" | "products" { continue }
-    is_footnote_mark = token.key is "*" | "†" and (at == 0 or token.gap is not :touching)
-    if vocabulary.is_lead_in(token) or is_footnote_mark {
+
+    // This could be a bullet, a quote or a footnote's mark.
+    is_opening_sign = token.kind is :symbol
+      and not vocabulary.carries_on(token)
+      and (at == 0 or token.gap is not :touching)
+    if vocabulary.is_lead_in(token) or is_opening_sign {
       start = at
-    } else if token.key is not ":" | "-" | "–" | "!" | "." | "*" {
+    } else if token.key is not ":" | "-" | "!" | "." | "*" {
       break
     }
   }
@@ -229,7 +259,7 @@ fn lead_in_start(sentence: [Token], opener_at: Int) -> Int {
 fn fills_last_brackets(sentence: [Token], depths: [Int], start: Int) -> Bool {
   if depths[start - 1] > 0 { return false }
   size = depths[start..].find(0) else return true
-  sentence[start + size..].all(token => token.key is "." | "!")
+  sentence[start + size..].all(token => token.key is "." | "!" or is_closing_sign(token))
 }
 
 fn is_set_apart(sentence: [Token], start: Int) -> Bool {
@@ -241,8 +271,9 @@ fn is_set_apart(sentence: [Token], start: Int) -> Bool {
 
 // Looks for signs that a warning goes on past the stop or the blank line that seems to end it.
 fn may_be_cut_short(warning: [Token], next: Token) -> Bool {
-  last_at = warning.find_last_where(token => token.key is not "." | "!" | "...")
-    else panic("a warning starts with a word")
+  last_at = warning.find_last_where(
+    token => token.key is not "." | "!" | "..." and not is_closing_sign(token)
+  ) else panic("a warning starts with a word")
   last = warning[last_at]
   second_last = warning.get(last_at - 1)?.key
   if vocabulary.leads_on(last) or second_last == "following" { return true }
@@ -281,8 +312,8 @@ fn is_wrapped(before: Token, after: Token) -> Bool {
 // A stop could end the warning, as in "1% max. Sugar", unless it's like the one in "incl." or
 // ".5%".
 fn has_doubtful_stop(before: [Token], next: Token) -> Bool {
+  if next.key is "." | "!" | "," | ";" | ":" or may_follow_stop(next) { return false }
   stopped = up_to_stop(before) else return false
-  if next.key is "." | "!" | "," | ";" | ":" or next.kind is :close(_) { return false }
   word = stopped[stopped.size - 1]
   if is_latin(word, next) or ends_with_latin(stopped) { return false }
   if next.kind is :number and before[stopped.size].gap is not :touching { return false }
