@@ -127,3 +127,7 @@ test "a hyphen between two words gets a label" {
   expect allergens_by_role("Icing- sun-dried figs - cocoa-butter, oil (2-20%), E-220")
     == "ingredients: E220"
 }
+
+test "an unbalanced bracket of a rarer shape goes for review" {
+  expect allergens_by_role("cake {each("【", "〔", "﹙")}egg, salt") fails :unclosed_bracket(_)
+}
