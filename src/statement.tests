@@ -1,3 +1,4 @@
+import unicode
 import ./samples { sample_table }
 import ./source { Position }
 
@@ -130,4 +131,20 @@ test "a hyphen between two words gets a label" {
 
 test "an unbalanced bracket of a rarer shape goes for review" {
   expect allergens_by_role("cake {each("【", "〔", "﹙")}egg, salt") fails :unclosed_bracket(_)
+}
+
+test "no character that Unicode calls a bracket gets a label without its partner" {
+  listed = sample_table()
+  for code in 0..0x10000 {
+    c = Char.of(u32(code)) else continue
+    if unicode.category(c) is not :open_punctuation | :close_punctuation { continue }
+    if "‚„⹂\u{301d}\u{301e}\u{301f}".contains("{c}") { continue }  // These are quotes.
+    expect parse("cake {c}egg, salt", listed) fails :unclosed_bracket(_) | :unopened_bracket(_)
+  }
+}
+
+test "rarer brackets get a label if they balance, and so do quotes" {
+  expect allergens_by_role(each("cake 【egg (whole), salt】", "cake 〔egg〕", "„egg“, salt"))
+    == "ingredients: egg"
+  expect allergens_by_role("cake (egg】") fails :mismatched_bracket(_, _)
 }
