@@ -44,6 +44,7 @@ The supplier's emphasis
 - A disagreement doesn't hold the label back. The table decides the marks.
 
 These also go for review
+- An unbalanced bracket of any shape. Those other than round, square and curly ones, such as 【 and 〔, count as one shape.
 - A word that's wider than the label.
 - A statement with no ingredients, or whose ingredients are on several lines with no commas.
 - A line of up to three words with no punctuation, such as "Butter", if another food may start on the next line.

@@ -22,6 +22,24 @@ pub spec fn brackets_in(run: [Char]) -> [Char] { run.filter(c => is_bracket(c)) 
 spec fn is_bracket(c: Char) -> Bool {
   c is '(' | ')' | '[' | ']' | '{' | '}'
     or c is '\u{ff08}' | '\u{ff09}' | '\u{ff3b}' | '\u{ff3d}' | '\u{ff5b}' | '\u{ff5d}'
+    or opens_other_bracket(c)
+    or closes_other_bracket(c)
+}
+
+pub fn opens_other_bracket(c: Char) -> Bool {
+  may_be_other_bracket(c) and unicode.category(c) is :open_punctuation
+}
+
+pub fn closes_other_bracket(c: Char) -> Bool {
+  may_be_other_bracket(c) and unicode.category(c) is :close_punctuation
+}
+
+// A bracket such as 【 is visible, and beyond Latin-1. Unicode counts some quotes as brackets too.
+fn may_be_other_bracket(c: Char) -> Bool {
+  c > '\u{ff}'
+    and not c.is_space()
+    and not unicode.is_default_ignorable(c)
+    and c is not '‚' | '„' | '⹂' | '\u{301d}' | '\u{301e}' | '\u{301f}'
 }
 
 // What a person sees of written[..end], apart from white space.

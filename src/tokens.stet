@@ -4,7 +4,7 @@ import text_search
 import unicode
 import ./source { Character, Position, brackets_in, chars_of, unspaced, values }
 
-pub type Shape = round | square | curly
+pub type Shape = round | square | curly | other
 pub type Kind = word | number | open(Shape) | close(Shape) | symbol
 
 // The white space before a token.
@@ -137,7 +137,7 @@ table widened(gap: Gap, is_line_break: Bool) -> Gap {
   _                   | true  => :blank_line
 }
 
-// Each bracket also has a full-width form.
+// Each of the usual brackets also has a full-width form.
 pub fn kind_of(c: Char) -> Kind {
   match c {
     '(' | '\u{ff08}' => :open(:round)
@@ -146,6 +146,8 @@ pub fn kind_of(c: Char) -> Kind {
     ']' | '\u{ff3d}' => :close(:square)
     '{' | '\u{ff5b}' => :open(:curly)
     '}' | '\u{ff5d}' => :close(:curly)
+    _ if source.opens_other_bracket(c) => :open(:other)
+    _ if source.closes_other_bracket(c) => :close(:other)
     _ if c.is_space() => :symbol  // so that no word or number can hold one
     _ if source.is_letter(c) => :word
     _ if unicode.is_digit(c) => :number
