@@ -39,3 +39,8 @@ test "a phrase that would never match is refused" {
   expect parse("milk: {phrase}") fails :bad_phrase(1, _)
   expect parse("milk, egg: custard") fails :bad_phrase(1, "milk, egg")
 }
+
+test "a row of exceptions may be headed in full" {
+  heading = each("exceptions", "Exception")
+  expect meaning_in("milk: butter\n{heading}: cocoa butter", "cocoa butter") == :exception
+}
