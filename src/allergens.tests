@@ -44,3 +44,9 @@ test "a row of exceptions may be headed in full" {
   heading = each("exceptions", "Exception")
   expect meaning_in("milk: butter\n{heading}: cocoa butter", "cocoa butter") == :exception
 }
+
+test "no form of the word except names an allergen" {
+  heading = "except{each("", "s", "ed", "ing", "ion", "ions", " for")}"
+  listed = parse("milk:\n{each(heading, heading.upper_ascii())} : cocoa butter")
+  expect listed.allergen_words() == Set.of<Text>(["milk", "milks"])
+}
