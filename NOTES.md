@@ -24,6 +24,7 @@ Wording
 - Lines break at spaces, before an opening bracket, and after a comma, semicolon, colon, hyphen or slash. Punctuation stays with its word.
 
 The table
+- A row whose name starts with "except", as "exceptions" does, lists exceptions.
 - An allergen's name is one of its phrases. A phrase may belong to several allergens.
 - A phrase doesn't match across punctuation that it lacks, so "cocoa, butter" has dairy in it.
 - A number or an apostrophe counts as a word in a phrase's length, and E220, E 220 and E-220 are the same.

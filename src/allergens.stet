@@ -80,7 +80,7 @@ fn Table.add_row(edit self, row: [Token], line: Int) {
   colon_at = row.find_where(token => token.key == ":") else fail Mistake.no_name(line)
   if colon_at == 0 { fail Mistake.no_name(line) }
   name = tokens.wording(row[..colon_at])
-  meaning: Meaning = if name.lower_ascii() == "except" { :exception } else { :allergen([name]) }
+  meaning: Meaning = if row[0].key.starts_with("except") { :exception } else { :allergen([name]) }
   if meaning is :allergen(_) { @add_phrase(row[..colon_at], meaning, line) }
   for written in row[colon_at + 1..].split_where(token => token.is_separator()) {
     if not written.is_empty() { @add_phrase(written, meaning, line) }
