@@ -86,7 +86,7 @@ pub fn split(characters: [Character]) -> List<Token> {
       == bracket_kinds(values(characters)[..at]) + only_brackets([kind])
     is_marked = characters[at..end].any(character => character.is_marked)
     columns = unicode.display_width(text)
-    found.push(Token {
+    token = Token {
       key: key_of(text),
       text,
       columns,
@@ -94,8 +94,11 @@ pub fn split(characters: [Character]) -> List<Token> {
       gap,
       position: first.position,
       is_marked,
-    })
+    }
 
+    prove only_brackets(kinds(found + [token]))
+      == only_brackets(kinds(found)) + only_brackets([kind])
+    found.push(token)
     gap = :touching
     at = end
   }
