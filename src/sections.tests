@@ -185,6 +185,7 @@ test "a warning that's wrapped beside a joining word or a comma is still set apa
   warning = each(
     "May also contain traces of nuts, milk products and other seeds.",
     "Made in a factory that also handles nuts (e.g. pecans) or eggs.",
+    "Made on shared equipment with products containing milk.",
     "Not suitable for people with an allergy to nuts & seeds.",
   )
   for at, byte in warning.bytes {

@@ -62,8 +62,8 @@ pub fn parse(bytes: [u8], listed: Table) -> List<Paragraph> {
   check_ingredients(
     found.filter(section => section.role is :ingredients).flat_map(section => section.tokens)
   )
-  for section in found {
-    if section.role is :ingredients { check_no_lone_lines(section.tokens) }
+  for at, section in found {
+    if section.role is :ingredients { check_no_lone_lines(section.tokens, is_first: at == 0) }
   }
 
   paragraphs = found.map(section => Paragraph {
@@ -153,7 +153,7 @@ fn check_ingredients(run: [Token]) {
 
 // A line that has only a food's name wasn't ended for lack of room, so it may be a whole
 // ingredient.
-fn check_no_lone_lines(run: [Token]) {
+fn check_no_lone_lines(run: [Token], is_first: Bool) {
   var line_start = 0
   for at in 1..run.size {
     next = run[at]
@@ -161,7 +161,8 @@ fn check_no_lone_lines(run: [Token]) {
     may_start_ingredient = next.kind is :word | :number
       and not vocabulary.carries_on(next)
       and not vocabulary.is_heading(next)
-    if may_start_ingredient and is_lone_name(run[line_start..at]) {
+    is_whole_line = is_first or run[line_start].gap is :line_break | :blank_line
+    if may_start_ingredient and is_whole_line and is_lone_name(run[line_start..at]) {
       fail Review.unseparated_lines(next.position)
     }
 

@@ -148,3 +148,8 @@ test "rarer brackets get a label if they balance, and so do quotes" {
     == "ingredients: egg"
   expect allergens_by_role("cake (egg】") fails :mismatched_bracket(_, _)
 }
+
+test "the words after a warning on its line aren't a line of their own" {
+  expect allergens_by_role("Oil, egg. May contain nuts. Keep\nrefrigerated.")
+    == "ingredients: egg|warning: nuts|ingredients: "
+}

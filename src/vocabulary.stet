@@ -74,16 +74,16 @@ const other_boilerplate: List<Text> = [
 const leading_words: List<Text> = [
   "and", "or", "but", "also", "an", "the", "our", "other", "same", "shared", "that", "which",
   "where", "of", "with", "in", "on", "at", "for", "to", "from", "as", "is", "are", "may", "might",
-  "could", "not", "contain", "contains", "include", "including", "following", "handles",
-  "handling", "processes", "uses",
+  "could", "not", "contain", "contains", "containing", "include", "including", "following",
+  "handles", "handling", "processes", "uses",
 ]
 
 // A list of ingredients can't begin with one of these, unless it has a capital, as in "With ham".
 const carrying_words: List<Text> = [
   "and", "or", "but", "also", "that", "which", "where", "of", "with", "in", "on", "at", "for", "to",
-  "from", "as", "is", "are", "contain", "include", "including", "handles", "handling", "processes",
-  "uses", "traces", "products", "allergens", "allergy", "allergies", "sufferers", "facility",
-  "facilities", "factory", "premises", "environment", "equipment",
+  "from", "as", "is", "are", "contain", "containing", "include", "including", "handles", "handling",
+  "processes", "uses", "traces", "products", "allergens", "allergy", "allergies", "sufferers",
+  "facility", "facilities", "factory", "premises", "environment", "equipment",
 ]
 
 const abbreviations: List<Text> = ["eg", "ie", "inc", "incl", "approx", "min", "max", "g"]
