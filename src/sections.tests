@@ -324,3 +324,9 @@ test "the signs around a sentence stay with it, on either side of a warning" {
 test "a mark between a stop and a word is the word's" {
   expect parts("Oil.*May contain nuts.**Organic") == "Oil.|<*May contain nuts.>|**Organic"
 }
+
+test "a can or the month of May isn't part of the warning after it" {
+  list = each("Tuna in a can", "Best before May")
+  warning = each("may contain bones", "(may contain bones)")
+  expect parts("{list}{each(" ", "\n")}{warning}") == "{list}|<{warning}>"
+}

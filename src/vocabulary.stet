@@ -156,14 +156,20 @@ fn starts_with(run: [Token], phrase: Str) -> Bool {
 
 // Other words may come between the two, as in "might also contain" or "may, however, include".
 fn says_may_contain(run: [Token]) -> Bool {
-  if run.first()?.key is not some("may" | "might" | "can" | "could") { return false }
-  for token in run[1..].first_items(max_tokens_before_contain + 1) {
+  if not (run.first() is some(first) and is_modal(first)) { return false }
+  for at in 1..min(run.size, max_tokens_before_contain + 2) {
+    token = run[at]
     if token.key is "contain" | "include" { return true }
+
+    // The first word was a noun in "a can may contain", but not in "may or may not contain".
+    if is_modal(token) and run[at - 1].key != "or" { break }
     if token.kind is not :word and token.key is not "," | "-" | "(" | ")" { break }
   }
 
   false
 }
+
+fn is_modal(token: Token) -> Bool { token.key is "may" | "might" | "can" | "could" }
 
 // If these tokens start with words like "made in" or "made and packed in", returns the rest.
 fn after_made_in(run: [Token]) -> [Token]? {
