@@ -6,6 +6,10 @@
 - **What if two overlapping phrases are equally long?** Length is counted in words, and an allergen wins a tie with an exception.
 - **What about a may-contain warning in the middle of the ingredients?** Moving it would reorder the wording, so the label goes for review.
 - **Is `*cane sugar*` emphasis, or two footnotes?** An asterisk before a word and one after it, within one ingredient and the same brackets, are read as emphasis. They come off the label, and the words are reported unless they're allergens.
+- **Should a plural in the table cover its singular?** It doesn't, so with only "almonds" listed, "almond paste" is unmarked and unreported. Guessing singulars would also turn "bitters" into "bitter".
+- **Should an exception reach across a line break?** It does, since suppliers wrap their text. So if "sugar, cocoa" and "butter, salt" are two lines that lack a comma, the butter isn't marked. Sending these for review would also stop each cocoa butter that's wrapped there.
+- **Should every warning have to end with a full stop?** It needn't. So one that ends its line with a comma takes in the next line, and one that lists its foods with blank lines between them ends at the first. An abbreviation that src/vocabulary.stet lacks may also end one early.
+- **Is `PORK, SALT. Keep cold.` all in capitals?** Any sentence but a warning counts among the ingredients, so it isn't, and PORK and SALT are reported as emphasized.
 
 ## Rules that must always hold
 1. No ingredient is dropped, changed or reordered. A label that can't hold them all goes for review.
@@ -26,14 +30,14 @@ Wording
 The table
 - A row whose name starts with "except", as "exceptions" does, lists exceptions.
 - An allergen's name is one of its phrases. A phrase may belong to several allergens.
-- A phrase doesn't match across punctuation that it lacks, so "cocoa, butter" has dairy in it.
+- A phrase doesn't match across punctuation that it lacks, so "cocoa, butter" has dairy in it. A dash counts as a hyphen.
 - A number or an apostrophe counts as a word in a phrase's length, and E220, E 220 and E-220 are the same.
 - A plural adds -s, or -es after s, x, z, ch or sh, or turns a consonant's -y into -ies. One that the table lists keeps its own meaning.
 - A table is refused if it has no allergens, has a phrase as both allergen and exception, or has a phrase with quotes, a wildcard or the like.
 
 Warnings
 - A warning starts with "may contain", "traces of", "not suitable for", "made in a factory" or a like wording in src/vocabulary.stet, along with a lead-in such as "Allergy advice: this product". It ends with its sentence. At most four words may come between "may" and "contain", or between "made in" and "factory".
-- Its allergens are marked and compared too. "Contains milk" isn't a warning.
+- Its bullet, quotes and footnote marks stay with it. Its allergens are marked and compared too. "Contains milk" isn't a warning.
 - Brackets that hold only a warning and end a sentence are a warning. Any other warning in brackets goes for review.
 - So does a sentence that only hints at a warning, by words such as "may be present", "traces", "handles", "factory" or "cross-contamination".
 - So does a warning with unclear bounds: "flour, may contain nuts, milk", one that runs into "Contains" or a heading, one with a line break that has no comma or joining word such as "and" beside it, one that a blank line cuts short, or one that may end at an abbreviation, as in "1% max. Sugar" or "nuts etc. Sugar".
@@ -48,6 +52,6 @@ These also go for review
 - An unbalanced bracket of any shape. Those other than round, square and curly ones, such as 【 and 〔, count as one shape.
 - A word that's wider than the label.
 - A statement with no ingredients, or whose ingredients are on several lines with no commas.
-- A line of up to three words with no punctuation, such as "Butter", if another food may start on the next line.
+- A line of up to three words with no comma, colon or stop, such as "Butter", if another food may start on the next line.
 - A word that's hyphenated across two lines, even by a soft hyphen or over a blank line, since it could be an allergen. So does a hyphen within a line if it hides an allergen, as in "al- monds" or "E - 220".
 - Text that isn't UTF-8, or has control characters or HTML other than those tags.
