@@ -158,3 +158,44 @@ test "a reader that goes away ends the tool with 141" with scenarios {
     expect process.wait_for_exit(1m) == 141
   })
 }
+
+const poster_table = "eggs:\nnuts: almonds, brazil nuts\nfish: anchovies\n"
+
+fn run_with_table(listed: Str, input: Str) -> CommandResult {
+  scenarios.write_file("table", listed)
+  run_command("-a table -w 80", input: input)
+}
+
+test "an allergen that's listed in the plural is marked and reported in the singular"
+    with scenarios {
+  with_tool(() => {
+    expect run_with_table(poster_table, "Flour, egg, almond paste, anchovy, salt.\n")
+      == CommandResult {
+        exit_code: 1,
+        stdout: "Flour, <b>egg</b>, <b>almond</b> paste, <b>anchovy</b>, salt.\n",
+        stderr: """
+          stdin:1:8: "egg" is not emphasized by the supplier, but is eggs in the table
+          stdin:1:13: "almond" is not emphasized by the supplier, but is nuts in the table
+          stdin:1:27: "anchovy" is not emphasized by the supplier, but is fish in the table
+
+          """,
+      }
+
+    expect run_with_table(poster_table, "Sugar, BRAZIL NUT, ALMOND oil, nutmeg.\n")
+      == CommandResult { stdout: "Sugar, <b>BRAZIL NUT</b>, <b>ALMOND</b> oil, nutmeg.\n" }
+    expect run_with_table(poster_table, "Sugar, al- mond paste, salt.\n") == CommandResult {
+      exit_code: 3,
+      stderr: "stdin: needs review: the hyphen at 1:10 may split a word in two\n",
+    }
+  })
+}
+
+test "an exception covers its singular, and can undo an allergen's" with scenarios {
+  listed = "milk: butter\nsulfite: bitters\nexcept: butter beans, bitter, cocoa butter\n"
+  with_tool(() => {
+    expect run_with_table(listed, "Butter bean, bitter orange, BITTERS, BUTTER.\n")
+      == CommandResult { stdout: "Butter bean, bitter orange, <b>BITTERS</b>, <b>BUTTER</b>.\n" }
+    expect run_with_table(listed, "Sugar, cocoa\nbutter, salt.\n")
+      == CommandResult { stdout: "Sugar, cocoa butter, salt.\n" }
+  })
+}
