@@ -50,3 +50,53 @@ test "no form of the word except names an allergen" {
   listed = parse("milk:\n{each(heading, heading.upper_ascii())} : cocoa butter")
   expect listed.allergen_words() == Set.of<Text>(["milk", "milks"])
 }
+
+// Each word has its regular plural. Some share one, and some are both a singular and a plural.
+table Noun | written: Str | in_plural: Str {
+  pea      | "pea"        | "peas"
+  peas     | "peas"       | "peases"
+  pease    | "pease"      | "peases"
+  peases   | "peases"     | "peaseses"
+  cooky    | "cooky"      | "cookies"
+  cookie   | "cookie"     | "cookies"
+  cookies  | "cookies"    | "cookieses"
+  whey     | "whey"       | "wheys"
+  wheys    | "wheys"      | "wheyses"
+  wheies   | "wheies"     | "wheieses"
+  quich    | "quich"      | "quiches"
+  quiche   | "quiche"     | "quiches"
+  quiches  | "quiches"    | "quicheses"
+  quichs   | "quichs"     | "quichses"
+  sol      | "sol"        | "sols"
+  sole     | "sole"       | "soles"
+  soles    | "soles"      | "soleses"
+}
+
+type Heading = milk | fish | except
+
+test "a phrase means what the table says of it, or else of its singular or its plural" (
+  rows: List<(Noun, Heading)>,
+  is_phrase: Bool,
+) {
+  headings = Map.of_pairs(rows)
+  before = if is_phrase { "dried " } else { "" }
+  var text = "egg:"
+  for noun, heading in headings { text.add("\n{heading.name}: {before}{noun.written}") }
+
+  for noun in Noun.all {
+    var sources = List<Heading>()
+    for other, heading in headings {
+      if other.written == noun.in_plural or other.in_plural == noun.written {
+        sources.push(heading)
+      }
+    }
+
+    if headings.get(noun) is some(own) { sources = [own] }
+    names: List<Text> = sources.filter(source => source is not :except).map(source => source.name)
+    match meaning_in(text, "{before}{noun.written}") {
+      none => expect sources.is_empty()
+      some(:exception) => expect names.is_empty() and not sources.is_empty()
+      some(:allergen(found)) => expect Set.of(found) == Set.of(names)
+    }
+  }
+}

@@ -79,3 +79,26 @@ test "agrees with trying every phrase at every place" (
   judged = judge(tokens.of_text(statement), allergens.parse(text))
   expect judged.filter(item => item.token.kind is :word).map(item => item.is_allergen()) == expected
 }
+
+test "a name, a phrase or an exception is found in either form, whichever the table has" {
+  (one, many) = each(
+    ("egg", "eggs"),
+    ("soy", "soys"),
+    ("anchovy", "anchovies"),
+    ("brownie", "brownies"),
+    ("octopus", "octopuses"),
+    ("cheese", "cheeses"),
+    ("lox", "loxes"),
+    ("fizz", "fizzes"),
+    ("peach", "peaches"),
+    ("brioche", "brioches"),
+    ("fish", "fishes"),
+    ("Crème", "CREMES"),
+    ("brazil-nut", "brazil nuts"),
+    ("E220", "E220s"),
+  )
+  listed = each(one, many)
+  written = each(one, many)
+  expect allergens_in(written, allergens.parse(each("{listed}:", "milk: {listed}"))) != ""
+  expect allergens_in("milk {written}", allergens.parse("milk:\nexcept: milk {listed}")) == ""
+}
