@@ -6,7 +6,6 @@
 - **What if two overlapping phrases are equally long?** Length is counted in words, and an allergen wins a tie with an exception.
 - **What about a may-contain warning in the middle of the ingredients?** Moving it would reorder the wording, so the label goes for review.
 - **Is `*cane sugar*` emphasis, or two footnotes?** An asterisk before a word and one after it, within one ingredient and the same brackets, are read as emphasis. They come off the label, and the words are reported unless they're allergens.
-- **Should a plural in the table cover its singular?** It doesn't, so with only "almonds" listed, "almond paste" is unmarked and unreported. Guessing singulars would also turn "bitters" into "bitter".
 - **Should an exception reach across a line break?** It does, since suppliers wrap their text. So if "sugar, cocoa" and "butter, salt" are two lines that lack a comma, the butter isn't marked. Sending these for review would also stop each cocoa butter that's wrapped there.
 - **Should every warning have to end with a full stop?** It needn't. So one that ends its line with a comma takes in the next line, and one that lists its foods with blank lines between them ends at the first. An abbreviation that src/vocabulary.stet lacks may also end one early.
 - **Is `PORK, SALT. Keep cold.` all in capitals?** Any sentence but a warning counts among the ingredients, so it isn't, and PORK and SALT are reported as emphasized.
@@ -18,6 +17,7 @@
 4. A may-contain warning never shares a line with the ingredients.
 5. A statement with unbalanced brackets goes for review, and gets no label.
 6. Wherever the supplier's emphasis disagrees with the table, I'm told.
+7. An allergen is found whether the table gives it in the singular or in its regular plural, unless the other form is listed with a meaning of its own.
 
 ## Other rules
 Wording
@@ -32,7 +32,9 @@ The table
 - An allergen's name is one of its phrases. A phrase may belong to several allergens.
 - A phrase doesn't match across punctuation that it lacks, so "cocoa, butter" has dairy in it. A dash counts as a hyphen.
 - A number or an apostrophe counts as a word in a phrase's length, and E220, E 220 and E-220 are the same.
-- A plural adds -s, or -es after s, x, z, ch or sh, or turns a consonant's -y into -ies. One that the table lists keeps its own meaning.
+- A plural adds -s, or -es after s, x, z, ch or sh, or turns a consonant's -y into -ies. In a phrase, it's the last word that changes.
+- A name, a phrase or an exception also covers its plural, and every singular that has it as a plural. So "cookies" covers both "cookie" and "cooky". These count like any other phrase, but imply no further forms.
+- A form that the table lists keeps its own meaning, and contradicts nothing. One that several rows imply has all of their allergens, even if an exception implies it too.
 - A table is refused if it has no allergens, has a phrase as both allergen and exception, or has a phrase with quotes, a wildcard or the like.
 
 Warnings

@@ -32,7 +32,7 @@ pub fn parse(text: Str) -> Table {
   }
 
   if not listed.phrases.any((_, meaning) => meaning is :allergen(_)) { fail Mistake.no_allergens }
-  listed.add_plurals()
+  listed.add_other_forms()
   listed
 }
 
@@ -111,14 +111,44 @@ fn combined(earlier: Meaning, later: Meaning) -> Meaning? {
   }
 }
 
-// A table that lists "egg" mustn't miss "eggs". A plural that the store listed keeps its meaning.
-fn Table.add_plurals(edit self) {
-  for entry in @phrases.entry_list() {
-    var phrase = entry.key
-    last = phrase.pop() else panic("a phrase has a word")
-    phrase.push(plural(last))
-    if not @phrases.has(phrase) { @put(phrase, entry.value) }
+// A table that lists "egg" mustn't miss "eggs", nor one that lists "eggs" miss "egg". A form that
+// the store listed keeps its meaning. Any other is an allergen if one of its listed forms is.
+fn Table.add_other_forms(edit self) {
+  listed = copy @phrases
+  for phrase, meaning in listed {
+    for form in other_forms(phrase) {
+      if listed.has(form) { continue }
+      earlier = @phrases.get(form) else meaning
+      both = combined(earlier, meaning)
+      @put(form, both else if meaning is :exception { earlier } else { meaning })
+    }
   }
+}
+
+// The phrase's plural, and each phrase that has this one as its plural.
+fn other_forms(phrase: [Text]) -> List<List<Text>> {
+  last = phrase.last() else panic("a phrase has a word")
+  before = phrase[..phrase.size - 1]
+  var forms = ([plural(last)] + singulars(last)).map(word => before + [word])
+
+  // Letters and digits never share a key, so the s of "E220s" has its own.
+  if last == "s" and before.last() is some(key) and key.bytes is ['0'..='9', ..] {
+    forms.push(before)
+  }
+
+  forms
+}
+
+// Spelling can't tell "anchovies" from "brownies", so a word may have more than one.
+fn singulars(word: Str) -> List<Text> {
+  var found = List<Text>()
+  for (ending, replacement) in [("s", ""), ("es", ""), ("ies", "y")] {
+    stem = word.strip_suffix(ending) else continue
+    singular = "{stem}{replacement}"
+    if not stem.is_empty() and plural(singular) == word { found.push(singular) }
+  }
+
+  found
 }
 
 fn plural(word: Str) -> Text {
