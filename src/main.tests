@@ -199,3 +199,27 @@ test "an exception covers its singular, and can undo an allergen's" with scenari
       == CommandResult { stdout: "Sugar, cocoa butter, salt.\n" }
   })
 }
+
+test "a warning that begins with may have or might be gets its own line" with scenarios {
+  (input, stdout) = each(
+    (
+      "Pork, salt. May have come into contact with NUTS.\n",
+      "Pork, salt.\nMay have come into contact with <b>NUTS</b>.\n",
+    ),
+    (
+      "Pork, salt. Allergy advice: this product might be contaminated with EGG. Keep cold.\n",
+      "Pork, salt.\nAllergy advice: this product might be contaminated with <b>EGG</b>.\nKeep cold.\n",
+    ),
+  )
+  with_tool(() => {
+    expect run_with_table(poster_table, input) == CommandResult { stdout }
+  })
+}
+
+test "may have in the middle of a sentence isn't a warning, and nor is May Farm" with scenarios {
+  input = "Sugar, colour (may have faded), EGGS. May Farm honey, salt.\n"
+  stdout = "Sugar, colour (may have faded), <b>EGGS</b>. May Farm honey, salt.\n"
+  with_tool(() => {
+    expect run_with_table(poster_table, input) == CommandResult { stdout }
+  })
+}
