@@ -34,8 +34,24 @@ spec fn is_right(role: Role, run: [Token], start: Int, end: Int) -> Bool {
 
 spec fn has_no_warning(run: [Token], start: Int, end: Int) -> Bool {
   0 <= start <= end <= run.size and every at in start..end {
-    not vocabulary.opens_warning(run[at..]) and not vocabulary.hints_at_warning(run[at..])
+    not vocabulary.opens_warning(run[at..])
+      and not vocabulary.hints_at_warning(run[at..])
+      and not (vocabulary.says_may_have(run[at..]) and is_first_word(run, at))
   }
+}
+
+// Only a lead-in comes before it in its sentence, and the stop before that isn't one as in "etc.".
+spec fn is_first_word(run: [Token], at: Int) -> Bool {
+  any start in 0..=at {
+    is_lead_in_between(run, start, at)
+      and (start == 0
+        or (is_sentence_end(run, start) and not may_end_in_abbreviation(run[..start])))
+  }
+}
+
+spec fn is_lead_in_between(run: [Token], start: Int, end: Int) -> Bool {
+  0 <= start <= end <= run.size
+    and every at in start..end { vocabulary.is_lead_in_or_sign(run[at]) }
 }
 
 // Only a lead-in comes before the words that open the warning, so it takes no ingredient with it.
@@ -159,6 +175,10 @@ fn ends_sentence(before: [Token], after: [Token]) -> Bool {
 fn up_to_stop(run: [Token]) -> [Token]? {
   size = try run.find_last_where(token => not may_follow_stop(token))
   if size > 0 and run[size].key is "." | "!" { run[..size] } else { none }
+}
+
+fn may_end_in_abbreviation(run: [Token]) -> Bool {
+  up_to_stop(run)?.last() is some(word) and vocabulary.may_be_abbreviation(word)
 }
 
 fn may_follow_stop(token: Token) -> Bool { token.kind is :close(_) or is_closing_sign(token) }

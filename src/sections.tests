@@ -330,3 +330,104 @@ test "a can or the month of May isn't part of the warning after it" {
   warning = each("may contain bones", "(may contain bones)")
   expect parts("{list}{each(" ", "\n")}{warning}") == "{list}|<{warning}>"
 }
+
+test "a sentence that begins with may or might, and also, have, be or come, is a warning" {
+  opener = "{each("May", "might")} {each("also", "have", "be", "come")}"
+  lead_in = each("", "Allergy advice: this product ", "Warning! It ", "Products ")
+  rest = each("near nuts, milk", "with traces of nuts", "present in a factory")
+  text = "{lead_in}{opener} {rest}."
+  warning = each(text, text.upper_ascii())
+  expect parts("{warning} Oil, salt. {warning} {warning} Sugar")
+    == "<{warning}>|Oil, salt.|<{warning}>|<{warning}>|Sugar"
+}
+
+test "such a sentence has the bounds that it would have with may contain" {
+  before = each(
+    "Oil, salt. ",
+    "Oil, salt.",
+    "Oil, salt!\n",
+    "Oil, salt\n\n",
+    "Oil, salt\n",
+    "Oil, salt (sea)\n",
+    "Oil, salt 2 g. ",
+    "Oil, herbs etc. ",
+    "Oil, vitamin E. ",
+    "Oil, cake (flour.) ",
+    "Oil, salt.* ",
+  )
+  lead_in = each("", "• ", "*", "Allergy advice: ")
+  after = each("", ". Sugar, egg", "\n\nSugar", "\nPork, egg", ", contains egg", " etc. Sugar")
+  text = "{before}{lead_in}May contain nuts, milk{after}"
+  expect outcome(text.replace("May contain", "May have"))
+    == outcome(text).replace("May contain", "May have")
+}
+
+fn outcome(text: Str) -> Text {
+  parts(text) catch _ { "review" }
+}
+
+test "such a sentence may be in brackets, or have punctuation among its first words" {
+  warning =
+    each("(May have nuts, milk.)", "May-have nuts.", "May (also) have nuts.", "May, also, be nuts.")
+  expect parts("Oil. {warning} Sugar") == "Oil.|<{warning}>|Sugar"
+  expect parts("Oil. Please note, it may have nuts.") == "Oil.|Please note,|<it may have nuts.>"
+  expect parts("Cake (flour. May have nuts), salt") fails :nested_warning(_)
+}
+
+test "no break in such a sentence leaves any of it among the ingredients" {
+  warning = each(
+    "May have come into contact with nuts.",
+    "May have been exposed to nuts.",
+    "Might also be contaminated with nuts.",
+    "May come into contact with traces of nuts.",
+  )
+  text = each(warning, warning.upper_ascii())
+  for at, byte in text.bytes {
+    if byte != ' ' { continue }
+    for gap in ["\n", "\n\n"] {
+      broken = "Oil. {text[..at]}{gap}{text[at + 1..]} Sugar"
+      expect is_refused_or_split_as(broken, "Oil.|<{text}>|Sugar")
+    }
+  }
+}
+
+test "the same words in the middle of a sentence stay with the ingredients" {
+  before = each(
+    "Oil, colour ",
+    "Oil, ",
+    "Oil, colour\n",
+    "Oil, colour - ",
+    "Oil, colour\n- ",
+    "Oil, this ",
+    "Oil, colours etc. ",
+    "Oil from Acme Inc. ",
+    "Oil. The colour ",
+    "Oil. Egg product ",
+  )
+  words = "{each("may", "might")} {each("also", "have", "be", "come")} faded"
+  text = each("{before}{words}, salt", "{before}({words}), salt")
+  expect parts(text) == text.replace("\n", " ")
+}
+
+test "a capital doesn't begin a sentence where the line before it leads on" {
+  text =
+    each("OIL, COLOUR,\nMAY HAVE FADED", "OIL WHICH\nMAY BE OLD", "Oil\n(May have faded), salt")
+  expect parts(text) == text.replace("\n", " ")
+}
+
+test "other words at the start of a sentence aren't a warning" {
+  text = "Oil. {each("Could have nuts", "May settle", "Maybe nuts", "May beans", "May. Be quick")}."
+  expect parts(text) == text
+}
+
+test "it goes for review if nothing shows whether such words begin a sentence" {
+  expect parts(
+    each(
+      "OIL, COLOUR\nMAY HAVE FADED, SALT",
+      "OIL, SALT 2 G. MAY HAVE NUTS",
+      "Oil, Nuts\nMay Be Present",
+      "Oil. Nuts, seeds etc. may be present",
+      "Oil. Nuts\n\nmay be present",
+    )
+  ) fails :unclear_warning(_)
+}

@@ -100,12 +100,24 @@ pub fn opens_warning(run: [Token]) -> Bool {
     or warning_openers.any(opener => starts_with(run, opener))
 }
 
+// "May have" and the like open a warning only at the start of a sentence.
+pub fn says_may_have(run: [Token]) -> Bool {
+  if not (run.first() is some(first) and first.key is "may" | "might") { return false }
+  next = run[1..].first_where(token => token.kind is :word | :number or token.key is "." | "!")
+  next?.key is some("also" | "have" | "be" | "come")
+}
+
 pub fn hints_at_warning(run: [Token]) -> Bool {
   warning_hints.any(hint => starts_with(run, hint))
     or (run is [first, second, ..] and first.key == "handling" and workplaces.has(second.key))
 }
 
 pub fn is_lead_in(token: Token) -> Bool { lead_ins.has(token.key) }
+
+// A sentence still begins with the word that follows any number of these.
+pub fn is_lead_in_or_sign(token: Token) -> Bool {
+  is_lead_in(token) or token.kind is not :word | :number
+}
 
 pub fn opens_list(token: Token) -> Bool { list_openers.has(token.key) }
 
