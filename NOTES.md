@@ -14,7 +14,7 @@
 1. No ingredient is dropped, changed or reordered. A label that can't hold them all goes for review.
 2. No line is wider than the label, and there are no more lines than it holds.
 3. The longest matching phrase decides whether a word is an allergen, and only allergens are emphasized.
-4. A may-contain warning never shares a line with the ingredients.
+4. A warning that the program knows never shares a line with the ingredients, and no ingredient is dropped or reordered to set it apart.
 5. A statement with unbalanced brackets goes for review, and gets no label.
 6. Wherever the supplier's emphasis disagrees with the table, I'm told.
 7. An allergen is found whether the table gives it in the singular or in its regular plural, unless the other form is listed with a meaning of its own.
@@ -39,7 +39,9 @@ The table
 
 Warnings
 - A warning starts with "may contain", "traces of", "not suitable for", "made in a factory" or a like wording in src/vocabulary.stet, along with a lead-in such as "Allergy advice: this product". It ends with its sentence. At most four words may come between "may" and "contain", or between "made in" and "factory".
-- Its bullet, quotes and footnote marks stay with it. Its allergens are marked and compared too. "Contains milk" isn't a warning.
+- A sentence is also a warning if it begins with "may" or "might", after any lead-in, and the next word is "also", "have", "be" or "come". In the middle of a sentence, as in "colour (may have faded)", those words alone don't make one.
+- After a line with no stop, an abbreviation such as "etc." or a stop inside brackets, such a sentence begins only if its first word has a capital. It doesn't begin after a line that ends with a comma, a colon or a joining word, nor inside a bracket that follows an ingredient. If capitals can't tell, as with "SALT" and then "MAY HAVE" on the next line, the statement goes for review.
+- A warning's bullet, quotes and footnote marks stay with it. Its allergens are marked and compared too. "Contains milk" isn't a warning.
 - Brackets that hold only a warning and end a sentence are a warning. Any other warning in brackets goes for review.
 - So does a sentence that only hints at a warning, by words such as "may be present", "traces", "handles", "factory" or "cross-contamination".
 - So does a warning with unclear bounds: "flour, may contain nuts, milk", one that runs into "Contains" or a heading, one with a line break that has no comma or joining word such as "and" beside it, one that a blank line cuts short, or one that may end at an abbreviation, as in "1% max. Sugar" or "nuts etc. Sugar".

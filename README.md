@@ -37,6 +37,12 @@ Phrases match whole words, whatever their capitals, accents and hyphens, and may
 
 The phrase with the most words decides, and an allergen wins a tie. Only what's in the table is marked, and sample/allergens.txt is just a start.
 
+## Warnings
+
+A warning starts a line of its own. The program knows wordings such as "may contain", "traces of" and "made in a factory". It also knows any sentence that begins with "may" or "might" and then "also", "have", "be" or "come", as "May have come into contact with nuts" does.
+
+**A warning in wording that the program doesn't know stays with the ingredients, and isn't reported.** "Pork, salt. Could have touched NUTS." comes out as one line, with exit code 0. So read each new label before you use it.
+
 NOTES.md says what counts as a warning or as a supplier's emphasis, and what else goes for review.
 
 ## What's proved
@@ -46,7 +52,7 @@ These hold for every statement and every table, from the statement's bytes to th
 1. **The wording is kept.** The label has the statement's characters in their order, and adds only its own marks and line breaks. That leaves out white space, invisible characters, emphasis tags, asterisks and underscores. Words with white space between them stay apart. If no asterisk or underscore comes just before a letter, a digit, or an opening bracket or quote, they're all kept too. Otherwise, telling a footnote's from the supplier's emphasis is only tested.
 2. **The label fits.** No line's words and spaces take more columns than the label has, counted as a terminal would, and there are no more lines than it holds. Where a line may break, and taking the fewest lines, are only tested.
 3. **The longest phrase decides.** Of the table's phrases that cover a word, within its list of ingredients or its warning, none is overlooked, and an exception hides an allergen only if it's longer. The label's marks are around just the words that this makes allergens. Reading the table, adding its plurals and singulars, finding where a word ends, and ignoring capitals and accents are only tested.
-4. **Warnings have their own lines.** No wording that's recognized as a warning, or as a hint of one, starts on a line of ingredients. A warning's lines hold just that wording, any lead-in and the rest of its sentence. Which wordings, hints and lead-ins are recognized is only tested. So is most of where a sentence ends, and sending a warning with unclear bounds for review.
+4. **Warnings have their own lines.** No wording that's recognized as a warning, or as a hint of one, starts on a line of ingredients. That includes a sentence that begins "may have" or the like, unless it follows an abbreviation, a stop inside brackets or a line with no stop, where finding it is only tested. A warning's lines hold just that wording, any lead-in and the rest of its sentence. Which wordings, hints and lead-ins are recognized is only tested. So is most of where a sentence ends, and sending a warning with unclear bounds for review.
 5. **Unbalanced brackets get no label.** A label is printed only if the brackets in the statement as it was written balance, and no part of one is printed for a statement that goes for review. Which characters open and close each shape of bracket is only tested.
 6. **Disagreements are reported.** Every word whose emphasis disagrees with the table is quoted in a report that says how, apart from the words that NOTES.md leaves out, and each report points at such a word. When a label is printed, so is a line for each report, and the exit code is 0 only if there were none. What counts as the supplier's emphasis, which words can't name a food, and the text of those lines are only tested.
 

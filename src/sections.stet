@@ -44,8 +44,8 @@ spec fn has_no_warning(run: [Token], start: Int, end: Int) -> Bool {
 spec fn is_first_word(run: [Token], at: Int) -> Bool {
   any start in 0..=at {
     is_lead_in_between(run, start, at)
-      and (start == 0
-        or (is_sentence_end(run, start) and not may_end_in_abbreviation(run[..start])))
+      and is_one_sentence(run, start, at + 1)
+      and not may_end_in_abbreviation(run[..start])
   }
 }
 
@@ -57,9 +57,28 @@ spec fn is_lead_in_between(run: [Token], start: Int, end: Int) -> Bool {
 // Only a lead-in comes before the words that open the warning, so it takes no ingredient with it.
 spec fn begins_as_warning(run: [Token], start: Int, end: Int) -> Bool {
   0 <= start <= end <= run.size and any opener_at in start..end {
-    vocabulary.opens_warning(run[opener_at..])
-      and every at in start..opener_at { may_lead_in(run[at]) }
+    is_opener(run, opener_at) and every at in start..opener_at { may_lead_in(run[at]) }
   }
+}
+
+// "May have" and the like open no warning unless a sentence could begin with them.
+spec fn is_opener(run: [Token], at: Int) -> Bool {
+  0 <= at <= run.size
+    and (vocabulary.opens_warning(run[at..])
+      or (vocabulary.says_may_have(run[at..]) and may_be_first_word(run, at)))
+}
+
+spec fn may_be_first_word(run: [Token], at: Int) -> Bool {
+  at < run.size and any start in 0..=at {
+    follows_break(run, start)
+      and (is_lead_in_between(run, start, at)
+        or every between in start..at { may_lead_in(run[between]) })
+  }
+}
+
+spec fn follows_break(run: [Token], at: Int) -> Bool {
+  0 <= at < run.size
+    and (at == 0 or run[at].gap is :line_break | :blank_line or up_to_stop(run[..at]) is not none)
 }
 
 spec fn may_lead_in(token: Token) -> Bool {
@@ -76,6 +95,11 @@ spec fn is_sentence_end(run: [Token], at: Int) -> Bool {
       and ends_sentence(run[..at], run[at..]))
 }
 
+spec fn is_one_sentence(run: [Token], start: Int, end: Int) -> Bool {
+  (start == 0 or is_sentence_end(run, start))
+    and every at in start + 1..end { not is_sentence_end(run, at) }
+}
+
 pub fn split(run: [Token]) -> List<Section> {
   claim if succeeds { result.flat_map(section => section.tokens) == run }
   claim if succeeds { brackets.is_balanced(run) }
@@ -88,7 +112,7 @@ pub fn split(run: [Token]) -> List<Section> {
   for end in 1..run.size + 1 {
     // The sentence is run[start..end], and run[placed..start] is ingredients with no section yet.
     invariant is_placed(sections, run, placed) and has_no_warning(run, placed, start)
-    invariant every at in start + 1..end { not is_sentence_end(run, at) }
+    invariant is_one_sentence(run, start, end)
 
     if end < run.size and (depths[end] > 0 or not ends_sentence(run[..end], run[end..])) {
       continue
@@ -203,6 +227,7 @@ fn is_latin(first: Token, second: Token) -> Bool {
 // be taken for part of the warning, or a part of the warning for an ingredient.
 fn find_warning(run: [Token], depths: [Int], first: Int, end: Int) -> Int? {
   require 0 <= first < end <= run.size
+  proved require is_one_sentence(run, first, end)
   proved require depths.size == run.size,
     every at, depth in depths { 0 <= depth == brackets.depth_at(run, at) }
   claim if succeeds { has_no_warning(run, first, result else end) }
@@ -233,23 +258,73 @@ fn find_warning(run: [Token], depths: [Int], first: Int, end: Int) -> Int? {
   start
 }
 
-// This looks past the end of the sentence, since a blank line could part "may" from "contain".
 fn find_opener(run: [Token], first: Int, end: Int) -> Int? {
   require 0 <= first <= end <= run.size
+  proved require is_one_sentence(run, first, end)
   claim if succeeds { has_no_warning(run, first, result else end) }
-  claim if succeeds and result is some(found) {
-    first <= found < end and vocabulary.opens_warning(run[found..])
-  }
+  claim if succeeds and result is some(found) { first <= found < end and is_opener(run, found) }
 
   for at in first..end {
-    opens = vocabulary.opens_warning(run[at..])
-    if opens and vocabulary.opens_warning(run[at..end]) { return at }
-    if opens or vocabulary.hints_at_warning(run[at..]) {
-      fail Review.unclear_warning(run[at].position)
+    if vocabulary.opens_warning(run[at..]) {
+      check_opener_is_whole(run, at, end)
+      return at
     }
+
+    if vocabulary.says_may_have(run[at..]) and begins_sentence(run, first, at) {
+      // Other wording may follow, as in "may have been made in a bakery".
+      for later in at + 1..end { check_opener_is_whole(run, later, end) }
+      return at
+    }
+
+    if vocabulary.hints_at_warning(run[at..]) { fail Review.unclear_warning(run[at].position) }
   }
 
   none
+}
+
+// This looks past the end of the sentence, since a blank line could part "may" from "contain".
+fn check_opener_is_whole(run: [Token], at: Int, end: Int) {
+  if vocabulary.opens_warning(run[at..]) and not vocabulary.opens_warning(run[at..end]) {
+    fail Review.unclear_warning(run[at].position)
+  }
+}
+
+// Whether a sentence begins with the "may have" at run[at], or with a lead-in before it.
+fn begins_sentence(run: [Token], first: Int, at: Int) -> Bool {
+  require 0 <= first <= at < run.size - 1
+  proved require is_one_sentence(run, first, at + 1)
+  claim if succeeds {
+    if result { may_be_first_word(run, at) } else { not is_first_word(run, at) }
+  }
+
+  word_before = run[first..at].find_last_where(token => not vocabulary.is_lead_in_or_sign(token))
+  if word_before is not none {
+    return capital_begins_sentence(run, first + lead_in_start(run[first..], at - first), at)
+  }
+
+  if may_end_in_abbreviation(run[..first]) { return capital_begins_sentence(run, first, at) }
+
+  // A blank line could part "nuts" from "may be present".
+  has_no_stop = 0 < first == at and up_to_stop(run[..first]) is none
+  if has_no_stop and run[at].text != "May" and vocabulary.hints_at_warning(run[at..]) {
+    fail Review.unclear_warning(run[at].position)
+  }
+
+  true
+}
+
+// After a stop that may not end a sentence, or a line that has none, only a capital shows that one
+// begins at run[start]. Fails if the word after the "may" at run[at] has a capital too.
+fn capital_begins_sentence(run: [Token], start: Int, at: Int) -> Bool {
+  require 0 < start <= at < run.size - 1
+  claim if succeeds and result { follows_break(run, start) }
+
+  starts_line = run[start].gap is :line_break and not vocabulary.leads_on(run[start - 1])
+  if not starts_line and up_to_stop(run[..start]) is none { return false }
+  word = run[start..at].first_where(token => token.kind is :word) else run[at]
+  if word.text[0] is 'a'..='z' { return false }
+  if run[at + 1].text[0] is 'A'..='Z' { fail Review.unclear_warning(run[at].position) }
+  true
 }
 
 fn lead_in_start(sentence: [Token], opener_at: Int) -> Int {
@@ -297,6 +372,7 @@ fn may_be_cut_short(warning: [Token], next: Token) -> Bool {
   last = warning[last_at]
   second_last = warning.get(last_at - 1)?.key
   if vocabulary.leads_on(last) or second_last == "following" { return true }
+  if vocabulary.says_may_have(warning) and vocabulary.continues_may_have(last, next) { return true }
   if last.key == "traces" and second_last is some("contain" | "contains") { return true }
   if next.key is "and" | "or" | "&" | "that" | "which" { return true }
   if next.text[0] is 'a'..='z' and vocabulary.carries_on(next) { return true }
@@ -311,10 +387,12 @@ fn may_be_cut_short(warning: [Token], next: Token) -> Bool {
 // Looks for signs that a warning has ended before its sentence does: a line break between words
 // that don't belong together, something like "Contains milk" or "Filling:", or a stop.
 fn may_run_on(warning: [Token]) -> Bool {
+  is_may_have = vocabulary.says_may_have(warning)
   for at in 1..warning.size {
     before = warning[at - 1]
     token = warning[at]
-    if token.gap is :line_break and not is_wrapped(before, token) { return true }
+    continues = is_may_have and vocabulary.continues_may_have(before, token)
+    if token.gap is :line_break and not (continues or is_wrapped(before, token)) { return true }
     if token.key == "contains" and before.key != "may" { return true }
     if vocabulary.is_heading(before) and vocabulary.may_name_food(token) { return true }
     if token.key == ":" and not introduces_list(warning[..at]) { return true }

@@ -187,6 +187,8 @@ test "a warning that's wrapped beside a joining word or a comma is still set apa
     "Made in a factory that also handles nuts (e.g. pecans) or eggs.",
     "Made on shared equipment with products containing milk.",
     "Not suitable for people with an allergy to nuts & seeds.",
+    "May have come into contact with nuts.",
+    "Might also be contaminated with egg.",
   )
   for at, byte in warning.bytes {
     if byte != ' ' { continue }
@@ -378,6 +380,7 @@ test "no break in such a sentence leaves any of it among the ingredients" {
   warning = each(
     "May have come into contact with nuts.",
     "May have been exposed to nuts.",
+    "May have been made in a bakery that handles nuts.",
     "Might also be contaminated with nuts.",
     "May come into contact with traces of nuts.",
   )
@@ -428,6 +431,7 @@ test "it goes for review if nothing shows whether such words begin a sentence" {
       "Oil, Nuts\nMay Be Present",
       "Oil. Nuts, seeds etc. may be present",
       "Oil. Nuts\n\nmay be present",
+      "OIL. NUTS\n\nMAY BE PRESENT",
     )
   ) fails :unclear_warning(_)
 }

@@ -129,6 +129,12 @@ pub fn leads_on(token: Token) -> Bool {
     or leading_words.has(token.key)
 }
 
+// A warning such as "may have come into contact with nuts" can't end between these two tokens.
+pub fn continues_may_have(last: Token, next: Token) -> Bool {
+  last.key is "have" | "be" | "been" | "come" | "into"
+    or (last.key is "contact" | "contaminated" | "exposed" and carries_on(next))
+}
+
 // This token belongs with whatever came before it.
 pub fn carries_on(token: Token) -> Bool {
   token.kind is :open(_) | :close(_)

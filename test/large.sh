@@ -26,3 +26,7 @@ expect_whole deep 200000
 repeat 30000 'Salt. May contain MILK. ' > warnings
 expect_whole warnings 80
 [ "$(wc -l < label)" -eq 60000 ]
+
+repeat 30000 'Salt, oil may be old. May have come into contact with MILK. ' > sentences
+expect_whole sentences 80
+[ "$(wc -l < label)" -eq 60000 ]
