@@ -1,15 +1,5 @@
 # Notes
 
-## Open questions
-- **Which marks does the scale understand?** SPEC.md names no scale. Labels use `<b>` and `</b>`, which take no room, because suppliers use asterisks for footnotes.
-- **Should a label tidy the supplier's capitals?** It keeps them, since no rule can tell SUGAR from EDTA, or Salt from Parma.
-- **What if two overlapping phrases are equally long?** Length is counted in words, and an allergen wins a tie with an exception.
-- **What about a may-contain warning in the middle of the ingredients?** Moving it would reorder the wording, so the label goes for review.
-- **Is `*cane sugar*` emphasis, or two footnotes?** An asterisk before a word and one after it, within one ingredient and the same brackets, are read as emphasis. They come off the label, and the words are reported unless they're allergens.
-- **Should an exception reach across a line break?** It does, since suppliers wrap their text. So if "sugar, cocoa" and "butter, salt" are two lines that lack a comma, the butter isn't marked. Sending these for review would also stop each cocoa butter that's wrapped there.
-- **Should every warning have to end with a full stop?** It needn't. So one that ends its line with a comma takes in the next line, and one that lists its foods with blank lines between them ends at the first. An abbreviation that src/vocabulary.stet lacks may also end one early.
-- **Is `PORK, SALT. Keep cold.` all in capitals?** Any sentence but a warning counts among the ingredients, so it isn't, and PORK and SALT are reported as emphasized.
-
 ## Rules that must always hold
 1. No ingredient is dropped, changed or reordered. A label that can't hold them all goes for review.
 2. No line is wider than the label, and there are no more lines than it holds.
@@ -21,9 +11,10 @@
 
 ## Other rules
 Wording
+- The marks are `<b>` and `</b>`, and take no room. The supplier's capitals are kept.
 - A label adds no words, not even "Ingredients:". Percentages are kept as written, and aren't added up.
 - Only the supplier's emphasis marks, invisible characters and extra white space are removed.
-- A line break is read as a space, even inside a phrase such as cocoa butter. A blank line starts a new line, except inside brackets or beside a comma, a semicolon or a colon.
+- A line break is read as a space, even inside an exception such as cocoa butter. A blank line starts a new line, except inside brackets or beside a comma, a semicolon or a colon.
 - A form feed or a vertical tab counts as a line break.
 - Lines break at spaces, before an opening bracket, and after a comma, semicolon, colon, hyphen or slash. Punctuation stays with its word.
 
@@ -31,7 +22,7 @@ The table
 - A row whose name starts with "except", as "exceptions" does, lists exceptions.
 - An allergen's name is one of its phrases. A phrase may belong to several allergens.
 - A phrase doesn't match across punctuation that it lacks, so "cocoa, butter" has dairy in it. A dash counts as a hyphen.
-- A number or an apostrophe counts as a word in a phrase's length, and E220, E 220 and E-220 are the same.
+- A phrase's length is counted in words, and an allergen wins a tie with an exception. A number or an apostrophe counts as a word, and E220, E 220 and E-220 are the same.
 - A plural adds -s, or -es after s, x, z, ch or sh, or turns a consonant's -y into -ies. In a phrase, it's the last word that changes.
 - A name, a phrase or an exception also covers its plural, and every singular that has it as a plural. So "cookies" covers both "cookie" and "cooky". These count like any other phrase, but imply no further forms.
 - A form that the table lists keeps its own meaning, and contradicts nothing. One that several rows imply has all of their allergens, even if an exception implies it too.
@@ -41,14 +32,17 @@ Warnings
 - A warning starts with "may contain", "traces of", "not suitable for", "made in a factory" or a like wording in src/vocabulary.stet, along with a lead-in such as "Allergy advice: this product". It ends with its sentence. At most four words may come between "may" and "contain", or between "made in" and "factory".
 - A sentence is also a warning if it begins with "may" or "might", after any lead-in, and the next word is "also", "have", "be" or "come". In the middle of a sentence, as in "colour (may have faded)", those words alone don't make one.
 - After a line with no stop, an abbreviation such as "etc." or a stop inside brackets, such a sentence begins only if its first word has a capital. It doesn't begin after a line that ends with a comma, a colon or a joining word, nor inside a bracket that follows an ingredient. If capitals can't tell, as with "SALT" and then "MAY HAVE" on the next line, the statement goes for review.
+- A warning needn't end with a full stop. So one that ends its line with a comma takes in the next line, and one that lists its foods with blank lines between them ends at the first. An abbreviation that src/vocabulary.stet lacks may also end one early.
 - A warning's bullet, quotes and footnote marks stay with it. Its allergens are marked and compared too. "Contains milk" isn't a warning.
 - Brackets that hold only a warning and end a sentence are a warning. Any other warning in brackets goes for review.
 - So does a sentence that only hints at a warning, by words such as "may be present", "traces", "handles", "factory" or "cross-contamination".
-- So does a warning with unclear bounds: "flour, may contain nuts, milk", one that runs into "Contains" or a heading, one with a line break that has no comma or joining word such as "and" beside it, one that a blank line cuts short, or one that may end at an abbreviation, as in "1% max. Sugar" or "nuts etc. Sugar".
+- So does a warning in the middle of the ingredients, as in "flour, may contain nuts, milk", since moving it would reorder the wording.
+- So does a warning with unclear bounds: one that runs into "Contains" or a heading, one with a line break that has no comma or joining word such as "and" beside it, one that a blank line cuts short, or one that may end at an abbreviation, as in "1% max. Sugar" or "nuts etc. Sugar".
 
 The supplier's emphasis
 - It's the tags b, strong, i, em and u, paired asterisks or underscores, or two capitals in a row, so an acronym is reported too. Footnote asterisks stay on the label, even straight after a closing mark, and so does a single mark between two letters, as in skimmed_milk_powder.
-- Capitals don't count when all the ingredients are in capitals, unless they're all allergens.
+- An asterisk before a word and one after it, within one ingredient and the same brackets, are emphasis and not two footnotes. So those in `*cane sugar*` come off the label, and the words are reported unless they're allergens.
+- Capitals don't count when all the ingredients are in capitals, unless they're all allergens. Any sentence but a warning counts among the ingredients, so in `PORK, SALT. Keep cold.` PORK and SALT are reported.
 - It's compared word by word. Emphasis on words such as "Ingredients" and "may contain" isn't reported. A number is compared only if it has marks and isn't a percentage. Punctuation and the s in "goat's" aren't compared.
 - A disagreement doesn't hold the label back. The table decides the marks.
 

@@ -41,9 +41,15 @@ The phrase with the most words decides, and an allergen wins a tie. Only what's 
 
 A warning starts a line of its own. The program knows wordings such as "may contain", "traces of" and "made in a factory". It also knows any sentence that begins with "may" or "might" and then "also", "have", "be" or "come", as "May have come into contact with nuts" does.
 
-**A warning in wording that the program doesn't know stays with the ingredients, and isn't reported.** "Pork, salt. Could have touched NUTS." comes out as one line, with exit code 0. So read each new label before you use it.
-
 NOTES.md says what counts as a warning or as a supplier's emphasis, and what else goes for review.
+
+## Limits
+
+Each of these can give a wrong label with exit code 0, so read a new label before you use it.
+
+- **A warning in wording that the program doesn't know stays with the ingredients, and isn't reported.** "Pork, salt. Could have touched NUTS." comes out as one line.
+- **An exception reaches across a line break,** since suppliers wrap their text. If "Sugar, cocoa" and "butter, salt." are two lines that lack a comma between them, they're read as cocoa butter, and the butter isn't marked.
+- **A warning needn't end with a full stop,** so it can end in the wrong place. If the line "May contain NUTS," is followed by "sugar, water.", those ingredients are printed as part of the warning. If "May contain NUTS" is followed by a blank line and "EGG", the egg is printed as an ingredient.
 
 ## What's proved
 

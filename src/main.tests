@@ -223,3 +223,27 @@ test "may have in the middle of a sentence isn't a warning, and nor is May Farm"
     expect run_with_table(poster_table, input) == CommandResult { stdout }
   })
 }
+
+test "the limits in README.md are as it gives them" with scenarios {
+  (input, stdout) = each(
+    ("Pork, salt. Could have touched NUTS.", "Pork, salt. Could have touched <b>NUTS</b>.\n"),
+    ("Sugar, cocoa\nbutter, salt.", "Sugar, cocoa butter, salt.\n"),
+    ("Oil. May contain NUTS,\nsugar, water.", "Oil.\nMay contain <b>NUTS</b>, sugar, water.\n"),
+    ("Oil. May contain NUTS\n\nEGG", "Oil.\nMay contain <b>NUTS</b>\n<b>EGG</b>\n"),
+  )
+  with_tool(() => {
+    expect run_command("-a table", input: input) == CommandResult { stdout }
+  })
+}
+
+test "paired asterisks are emphasis, and so are capitals beside a sentence in small letters"
+    with scenarios {
+  (input, stdout, reports) = each(
+    ("Pork, *cane sugar*", "Pork, cane sugar\n", 1),
+    ("PORK, SALT. Keep cold.", "PORK, SALT. Keep cold.\n", 2),
+  )
+  with_tool(() => {
+    ran = run_command("-a table", input: input)
+    expect ran.stdout == stdout and ran.stderr.count("is emphasized by the supplier") == reports
+  })
+}
