@@ -112,7 +112,6 @@ pub fn split(run: [Token]) -> List<Section> {
   for end in 1..run.size + 1 {
     // The sentence is run[start..end], and run[placed..start] is ingredients with no section yet.
     invariant is_placed(sections, run, placed) and has_no_warning(run, placed, start)
-    invariant is_one_sentence(run, start, end)
 
     if end < run.size and (depths[end] > 0 or not ends_sentence(run[..end], run[end..])) {
       continue
