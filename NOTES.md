@@ -1,5 +1,9 @@
 # Notes
 
+## Open questions
+- Should "Contains: MILK" be left out of a part's brackets when it starts a line, but the line before has no stop? Today it stays, since a line break doesn't end a sentence. Its allergens are counted either way.
+- Are "May contain shell fish" and "May contain shellfish" one warning? Today both are printed, since a space inside a word can change the allergen, as in "pea nuts".
+
 ## Rules that must always hold
 1. No ingredient is dropped, changed or reordered. A label that can't hold them all goes for review.
 2. No line is wider than the label, and there are no more lines than it holds.
@@ -8,11 +12,14 @@
 5. A statement with unbalanced brackets goes for review, and gets no label.
 6. Wherever the supplier's emphasis disagrees with the table, I'm told.
 7. An allergen is found whether the table gives it in the singular or in its regular plural, unless the other form is listed with a meaning of its own.
+8. A dish's "Contains:" line names every allergen that a part has outside its warnings, and no other.
+9. Every part of a dish is on its label, with all of its ingredients in its supplier's order, and none of them strays into another part's brackets.
+10. Every warning of every part is on the dish's label, and never shares a line with the ingredients or with "Contains:".
 
 ## Other rules
 Wording
 - The marks are `<b>` and `</b>`, and take no room. The supplier's capitals are kept.
-- A label adds no words, not even "Ingredients:". Percentages are kept as written, and aren't added up.
+- A statement's label adds no words, not even "Ingredients:". Percentages are kept as written, and aren't added up.
 - Only the supplier's emphasis marks, invisible characters and extra white space are removed.
 - A line break is read as a space, even inside an exception such as cocoa butter. A blank line starts a new line, except inside brackets or beside a comma, a semicolon or a colon.
 - A form feed or a vertical tab counts as a line break.
@@ -53,3 +60,22 @@ These also go for review
 - A line of up to three words with no comma, colon or stop, such as "Butter", if another food may start on the next line.
 - A word that's hyphenated across two lines, even by a soft hyphen or over a blank line, since it could be an allergen. So does a hyphen within a line if it hides an allergen, as in "al- monds" or "E - 220".
 - Text that isn't UTF-8, or has control characters or HTML other than those tags.
+
+Recipes
+- A weight is plain digits, up to 9,223,372,036,854,775,807, with white space after it. The name runs to the first colon. A colon with no file after it makes a bad line, and so does text that isn't UTF-8.
+- A comment may be indented. A # later in a line is part of the name or the file.
+- A file counts as outside the folder if its path has ".." in it, or if a link leads out of the folder.
+- Every line is checked, even after a bad one, and the worst outcome gives the exit code. A statement that two parts use is reported for each.
+- A part's name is kept whole, even if it ends with a full stop or says "Contains milk".
+
+A part's brackets
+- "Ingredients" is leading if only warnings come before it. The singular, "Ingredient", stays.
+- A "Contains" sentence is left out only if it's outside brackets, and has a comma or "and" between its names. It may end with a full stop, an exclamation mark or nothing, or where a warning starts. One with "&", a footnote's mark or a word that the table makes an exception stays.
+- A blank line divides a statement only where it would start a new line on that statement's own label. Only the last character before the division is looked at, so "salt.*" and "salt!" get a comma.
+- Signs with no word or number count as nothing left.
+
+A dish's "Contains:" line and warnings
+- If two allergens' phrases tie as the longest for a word, both count.
+- Names that differ in more than capitals, as "egg" and "eggs" do, are two allergens.
+- After an abbreviation such as "etc." or "2 g.", a warning is in the middle of its sentence if it begins with a small letter.
+- Warnings that differ in an accent, a bracket or a footnote's mark are both printed.
