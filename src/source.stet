@@ -83,7 +83,7 @@ fn shown(c: Char, after: [Char]) -> Char? {
   if unicode.is_default_ignorable(c) and not c.is_unsafe_to_print() { none } else { c }
 }
 
-fn ends_line(c: Char) -> Bool { c is '\n'..='\r' | '\u{85}' | '\u{2028}' | '\u{2029}' }
+pub fn ends_line(c: Char) -> Bool { c is '\n'..='\r' | '\u{85}' | '\u{2028}' | '\u{2029}' }
 
 // This looks past what a reader wouldn't see, which includes the supplier's emphasis marks.
 fn is_at_line_end(rest: [Char]) -> Bool {
