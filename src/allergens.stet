@@ -1,11 +1,15 @@
 // The store's table of allergen phrases and exceptions.
+import unicode
 import ./tokens { Gap, Token }
 
 // One phrase can stand for several allergens, as soy sauce does for soy and wheat.
 pub type Meaning = allergen(names: List<Text>) | exception
 
-// A phrase is the keys of its tokens.
-pub type Table { pub readonly phrases: Map<List<Text>, Meaning>, pub readonly longest: Size }
+pub type Table {
+  pub readonly phrases: Map<List<Text>, Meaning>,  // A phrase is the keys of its tokens.
+  pub readonly longest: Size,
+  pub readonly names: Map<Text, Text>,  // each allergen as its first row spells it, by `caseless`
+}
   claim every phrase, _ in @phrases { phrase.size <= @longest }
 
 pub type Mistake =
@@ -25,7 +29,7 @@ pub fn Mistake.message(self) -> Text {
 
 // Reads lines such as "milk: butter, whey" and "except: cocoa butter".
 pub fn parse(text: Str) -> Table {
-  var listed = Table { phrases: Map(), longest: 0 }
+  var listed = Table { phrases: Map(), longest: 0, names: Map() }
   for row in tokens.of_text(text).chunks_by(token => token.position.line) {
     comment_at = row.find_where(token => token.key == "#") else row.size
     if comment_at > 0 { listed.add_row(row[..comment_at], row[0].position.line) }
@@ -44,6 +48,22 @@ pub fn Table.allergen_words(self) -> Set<Text> {
   }
 
   words
+}
+
+// Texts that differ only in their capitals are the same here. Unlike a key, it keeps accents.
+pub fn caseless(text: Str) -> Text {
+  if text.is_ascii() { text.lower_ascii() } else { unicode.fold_full(unicode.nfd(text)) }
+}
+
+// Whether this is an allergen's own name, in the singular or the plural. A form that the table
+// gives another meaning isn't.
+pub fn Table.is_name(self, written: [Token]) -> Bool {
+  phrase = phrase_of(written)
+  some(:allergen(names)) = @phrases.get(phrase) else return false
+  names.any(name => {
+    own = phrase_of(tokens.of_text(name))
+    own == phrase or other_forms(own).has(phrase)
+  })
 }
 
 // The positions of the tokens that take part in a match. That's all but a hyphen that touches both
@@ -76,12 +96,20 @@ pub fn compared_positions(run: [Token]) -> List<Int> {
   positions
 }
 
+fn phrase_of(written: [Token]) -> List<Text> {
+  compared_positions(written).map(at => written[at].key)
+}
+
 fn Table.add_row(edit self, row: [Token], line: Int) {
   colon_at = row.find_where(token => token.key == ":") else fail Mistake.no_name(line)
   if colon_at == 0 { fail Mistake.no_name(line) }
   name = tokens.wording(row[..colon_at])
   meaning: Meaning = if row[0].key.starts_with("except") { :exception } else { :allergen([name]) }
-  if meaning is :allergen(_) { @add_phrase(row[..colon_at], meaning, line) }
+  if meaning is :allergen(_) {
+    _ = @names.get_or_insert(caseless(name), name)
+    @add_phrase(row[..colon_at], meaning, line)
+  }
+
   for written in row[colon_at + 1..].split_where(token => token.is_separator()) {
     if not written.is_empty() { @add_phrase(written, meaning, line) }
   }
@@ -89,7 +117,7 @@ fn Table.add_row(edit self, row: [Token], line: Int) {
 
 fn Table.add_phrase(edit self, written: [Token], meaning: Meaning, line: Int) {
   if not is_phrase(written) { fail Mistake.bad_phrase(line, tokens.wording(written)) }
-  phrase: List<Text> = compared_positions(written).map(at => written[at].key)
+  phrase = phrase_of(written)
   both = combined(@phrases.get(phrase) else meaning, meaning)
   @put(phrase, both else fail Mistake.contradiction(line, tokens.wording(written)))
 }

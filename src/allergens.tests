@@ -100,3 +100,14 @@ test "a phrase means what the table says of it, or else of its singular or its p
     }
   }
 }
+
+test "each allergen is named once, in the table's order, as its first row spells it" {
+  listed = parse("Milk: whey\nexcept: tea\nTree  Nuts:\nMILK: ghee\nCéleri:\nCÉLERI:\nceleri:")
+  expect listed.names.values() == ["Milk", "Tree Nuts", "Céleri", "celeri"]
+}
+
+test "an allergen's name counts in either form, unlike its other phrases" {
+  listed = parse("egg: yolk\nTree Nuts:\ngluten: wheat\nwheat:\nbitters:\nexcept: bitter")
+  expect listed.is_name(tokens.of_text(each("EGG", "eggs", "tree nut", "Tree-Nuts", "wheat")))
+  expect not listed.is_name(tokens.of_text(each("yolk", "nuts", "bitter", "egg wheat", "")))
+}

@@ -77,6 +77,23 @@ pub proof fn no_allergen_is_made_up(words: [Judged], listed: Table, at: Size) {
   prove allergens.compared(run).has(at)
 }
 
+// The allergens of each phrase that's the longest for some word. A word has only one decider, so
+// going by those could miss a phrase that ties with it.
+pub fn allergens_among(words: [Judged], listed: Table) -> List<Text> {
+  run = words.map(word => word.token)
+  keys: List<Text> = allergens.compared_positions(run).map(at => run[at].key)
+  best = deciders(keys, listed)
+  var found = List<Text>()
+  for candidate in all_matches(keys, listed) {
+    :allergen(names) = candidate.meaning else continue
+    if best[candidate.start..candidate.end].any(held => held?.rank() == candidate.rank()) {
+      found.extend(names)
+    }
+  }
+
+  found
+}
+
 pub fn wording(run: [Judged]) -> Text { tokens.wording(run.map(judged => judged.token)) }
 
 spec fn is_match(found: Match, keys: [Text], listed: Table) -> Bool {

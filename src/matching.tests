@@ -43,6 +43,19 @@ test "a longer allergen overrules an exception" {
   expect allergens_in("cocoa butter fudge, cocoa butter", listed) == "cocoa butter fudge"
 }
 
+fn named_in(text: Str, listed: Table) -> Text {
+  allergens_among(judge(tokens.of_text(text), listed), listed).join(" ")
+}
+
+test "the longest phrase gives all of its allergens, and a shorter one gives none" {
+  expect named_in("soy sauce, peanut butter, cocoa butter", sample_table()) == "wheat soy peanut"
+}
+
+test "phrases that tie for a word both give their allergens" {
+  listed = allergens.parse("peanut: peanut butter\nmilk: butter cream\nexcept: cream of tartar")
+  expect named_in("peanut butter cream of tartar", listed) == "peanut milk"
+}
+
 type Word = a | b | c
 type Phrase = List<Word> where 1 <= it.size <= 3
 
