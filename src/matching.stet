@@ -1,6 +1,6 @@
 // Decides which words are allergens.
 import ./allergens { Meaning, Table }
-import ./tokens { Token }
+import ./tokens { Gap, Token }
 
 // A phrase from the table, found at keys[start..end].
 pub data Match { start: Size, end: Size, meaning: Meaning }
@@ -10,6 +10,15 @@ pub data Judged { token: Token, decider: Match? }
 
 pub fn Judged.is_allergen(self) -> Bool {
   @decider is some(found) and found.meaning is :allergen(_)
+}
+
+pub fn Judged.with_gap(self, gap: Gap) -> Judged {
+  Judged { token: Token { ..@token, gap }, decider: @decider }
+}
+
+// Wording that the program adds to a label, which is never marked.
+pub fn unmarked(text: Str) -> List<Judged> {
+  tokens.of_text(text).map(token => Judged { token, decider: none })
 }
 
 // Each word is decided by the longest of the table's phrases that cover it, if any does.

@@ -13,6 +13,8 @@ pub type Review =
   | mismatched_bracket(at: Position, opened_at: Position)
   | nested_warning(at: Position)
   | unclear_warning(at: Position)
+  | attached_warning(at: Position)
+  | nothing_left
   | too_wide(at: Position, width: Int)
   | too_long(needed: Int, lines: Int)
 
@@ -29,6 +31,8 @@ pub fn Review.message(self) -> Text {
     :mismatched_bracket(at, opened_at) => "the bracket at {at} doesn't match the one at {opened_at}"
     :nested_warning(at) => "the warning at {at} is inside an ingredient's brackets"
     :unclear_warning(at) => "the warning at {at} can't be told apart from the ingredients"
+    :attached_warning(at) => "the warning at {at} can't be moved out of its sentence"
+    :nothing_left => "the statement has nothing to put in the part's brackets"
     :too_wide(at, width) => "the word at {at} doesn't fit in {width.with_noun("column", "columns")}"
     :too_long(needed, lines) => "it takes {needed} lines, and the label holds {lines}"
   }

@@ -149,6 +149,35 @@ fn place(edit sections: List<Section>, role: Role, run: [Token], start: Int, end
   if start < end { sections.push(Section { role, tokens: run[start..end] }) }
 }
 
+// The size of each sentence in a section.
+pub fn sentence_sizes(run: [Token]) -> List<Int> {
+  depths = brackets.depths(run)
+  var sizes = List<Int>(), start = 0
+  for end in 1..run.size + 1 {
+    if end == run.size or (depths[end] == 0 and ends_sentence(run[..end], run[end..])) {
+      sizes.push(end - start)
+      start = end
+    }
+  }
+
+  sizes
+}
+
+// Whether a warning still makes sense away from the section before it. That isn't so of the one in
+// "Rind not suitable for consumption", which begins in the middle of both a sentence and a line.
+pub fn stands_alone(before: [Token], warning: [Token]) -> Bool {
+  require before.size > 0, warning.size > 0
+
+  if warning[0].gap is :line_break | :blank_line or warning[0].kind is :open(_) { return true }
+  if up_to_stop(before)?.last() is some(last)
+      and (vocabulary.is_abbreviation(last) or vocabulary.may_be_abbreviation(last)) {
+    word = warning.first_where(token => token.kind is :word) else panic("a warning has a word")
+    return word.text[0] is not 'a'..='z'
+  }
+
+  ends_sentence(before, warning)
+}
+
 fn ends_sentence(before: [Token], after: [Token]) -> Bool {
   require before.size > 0, after.size > 0
 

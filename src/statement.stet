@@ -14,6 +14,8 @@ const max_words_on_lone_line = 3
 // A section whose words have been looked up in the table.
 pub data Paragraph { role: Role, words: List<Judged> }
 
+pub fn Paragraph.tokens(self) -> List<Token> { @words.map(word => word.token) }
+
 pub spec fn tokens_of(paragraphs: [Paragraph]) -> [Token] {
   paragraphs.flat_map(paragraph => paragraph.words.map(word => word.token))
 }

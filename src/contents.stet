@@ -1,0 +1,128 @@
+// Works out what a part's brackets hold on a dish's label, from its supplier's statement.
+import ./allergens { Table }
+import ./matching { Judged }
+import ./review { Review }
+import ./sections
+import ./statement { Paragraph }
+import ./tokens { Gap }
+
+pub const comma: List<Judged> = matching.unmarked(",")
+
+// Its gap is the widest since the sentence before, where a warning counts as a blank line.
+data Sentence { gap: Gap, words: List<Judged> }
+
+pub fn of(paragraphs: [Paragraph], listed: Table) -> List<Judged> {
+  check_warnings_can_move(paragraphs)
+  var words = joined(without_heading(sentences(paragraphs)), listed)
+  if words.last()?.token.key is some("." | ",") { _ = words.pop() }
+  if not words.any(word => word.token.kind is :word | :number) { fail Review.nothing_left }
+  words
+}
+
+fn check_warnings_can_move(paragraphs: [Paragraph]) {
+  for at in 1..paragraphs.size {
+    if paragraphs[at].role is not :warning { continue }
+    warning = paragraphs[at].tokens()
+    if not sections.stands_alone(paragraphs[at - 1].tokens(), warning) {
+      fail Review.attached_warning(warning[0].position)
+    }
+  }
+}
+
+// All but the warnings.
+fn sentences(paragraphs: [Paragraph]) -> List<Sentence> {
+  var found = List<Sentence>()
+  for at, paragraph in paragraphs {
+    if paragraph.role is :warning { continue }
+    follows_warning = at > 0 and paragraphs[at - 1].role is :warning
+    found.append(sentences_in(paragraph, follows_warning))
+  }
+
+  found
+}
+
+fn sentences_in(paragraph: Paragraph, follows_warning: Bool) -> List<Sentence> {
+  var found = List<Sentence>(), start = 0
+  for size in sections.sentence_sizes(paragraph.tokens()) {
+    words = paragraph.words[start..start + size]
+    gap: Gap = if start == 0 and follows_warning { :blank_line } else { words[0].token.gap }
+    found.push(Sentence { gap, words })
+    start += size
+  }
+
+  found
+}
+
+fn without_heading(take all: List<Sentence>) -> List<Sentence> {
+  if all.size > 0 {
+    all[0].words = all[0].words[opening_size(all[0].words, "ingredients")..]
+  }
+
+  all
+}
+
+// How many tokens this word and any colon take at the start, or 0 if it isn't there.
+fn opening_size(words: [Judged], key: Str) -> Int {
+  if words.first()?.token.key != key { return 0 }
+  if words.get(1)?.token.key == ":" { 2 } else { 1 }
+}
+
+fn joined(all: [Sentence], listed: Table) -> List<Judged> {
+  var words = List<Judged>(), gap = Gap.touching
+  for sentence in all {
+    if Int(sentence.gap) > Int(gap) { gap = sentence.gap }
+    if sentence.words.is_empty() or only_names_allergens(sentence.words, listed) { continue }
+    add_sentence(edit words, sentence.words, gap)
+    gap = :touching
+  }
+
+  words
+}
+
+fn add_sentence(edit words: List<Judged>, sentence: [Judged], gap: Gap) {
+  require sentence.size > 0
+
+  if gap is :blank_line
+      and words.last() is some(last)
+      and last.token.key is not "." | "," | ";" | ":" {
+    words.extend(comma)
+  }
+
+  words.push(sentence[0].with_gap(if words.is_empty() { :touching } else { gap }))
+  words.extend(sentence[1..])
+}
+
+// This is true of "Contains: milk and eggs.", which the dish's own "Contains:" line replaces.
+fn only_names_allergens(sentence: [Judged], listed: Table) -> Bool {
+  start = opening_size(sentence, "contains")
+  if start == 0 { return false }
+  rest = sentence[start..]
+  list = if rest.last()?.token.key is some("." | "!") { rest[..rest.size - 1] } else { rest }
+  list.any(word => word.is_allergen()) and is_list_of_names(list, listed)
+}
+
+// A name may have "and" in it, so this tries each way to divide the list.
+fn is_list_of_names(list: [Judged], listed: Table) -> Bool {
+  max_name_size = 2 * listed.longest  // Hyphens don't count toward a phrase's length.
+  var is_list_up_to = List.filled(list.size + 1, false)
+  is_list_up_to[0] = true
+  for start in 0..list.size {
+    if not is_list_up_to[start] { continue }
+    if is_link(list[start]) { is_list_up_to[start + 1] = true }
+    for end in start + 1..min(start + max_name_size, list.size) + 1 {
+      if (end == list.size or is_link(list[end])) and is_name(list[start..end], listed) {
+        is_list_up_to[end] = true
+      }
+    }
+  }
+
+  is_list_up_to[list.size]
+}
+
+fn is_link(word: Judged) -> Bool { word.token.key is "," | "and" }
+
+// A name that's hidden by a longer exception wouldn't reach the "Contains:" line.
+fn is_name(words: [Judged], listed: Table) -> Bool {
+  words.all(word => word.is_allergen() or word.token.key == "-")
+    and listed.is_name(words.map(word => word.token))
+}
