@@ -15,6 +15,7 @@ pub type Review =
   | unclear_warning(at: Position)
   | attached_warning(at: Position)
   | nothing_left
+  | warning_in_name
   | too_wide(at: Position, width: Int)
   | too_long(needed: Int, lines: Int)
 
@@ -33,6 +34,7 @@ pub fn Review.message(self) -> Text {
     :unclear_warning(at) => "the warning at {at} can't be told apart from the ingredients"
     :attached_warning(at) => "the warning at {at} can't be moved out of its sentence"
     :nothing_left => "the statement has nothing to put in the part's brackets"
+    :warning_in_name => "a part's name can't have a warning"
     :too_wide(at, width) => "the word at {at} doesn't fit in {width.with_noun("column", "columns")}"
     :too_long(needed, lines) => "it takes {needed} lines, and the label holds {lines}"
   }
