@@ -55,7 +55,7 @@ fn sentences_in(paragraph: Paragraph, follows_warning: Bool) -> List<Sentence> {
 
 fn without_heading(take all: List<Sentence>) -> List<Sentence> {
   if all.size > 0 {
-    all[0].words = all[0].words[opening_size(all[0].words, "ingredients")..]
+    all[0].words.remove_range(0, opening_size(all[0].words, "ingredients"))
   }
 
   all

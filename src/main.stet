@@ -5,13 +5,16 @@ import printf
 import system
 import ./allergens { Table }
 import ./brackets
+import ./dish { Goods }
 import ./emphasis { Disagreement }
 import ./label { Room }
+import ./recipe { Entry }
+import ./review { Review }
 import ./source
 import ./statement
 
-// Only print_label can print a label, so its claims cover them all.
-claim never uses Stdout except [print_label, print_heading, cli.read, cli.report]
+// Only print_label and print_dish can print a label, so their claims cover them all.
+claim never uses Stdout except [print_label, print_dish, print_heading, cli.read, cli.report]
 
 // Marks the allergens in a supplier's ingredient statement, and wraps it for a scale's label.
 data Options {
@@ -19,13 +22,15 @@ data Options {
   allergens: cli.File,      // the store's table of phrases and exceptions
   width: label.Count = 40,  // how many columns the label has
   lines: label.Count?,      // how many lines the label holds
+  goods: cli.File?,         // read recipes instead, whose parts' statements are in this folder
 }
 
 Options is cli.Cli {
   files as "STATEMENT",
   allergens as "-a --allergens TABLE",
   width as "-w --width",
-  lines as "-l --lines"
+  lines as "-l --lines",
+  goods as "--goods FOLDER"
 }
 
 // A run exits with the code of its worst outcome, and these go from best to worst.
@@ -36,7 +41,16 @@ table Outcome  | exit_code: u8 {
   failed       | 2
 }
 
+fn worse(a: Outcome, b: Outcome) -> Outcome {
+  if Int(b) > Int(a) { b } else { a }
+}
+
 fn complain(message: Str) { Log.line("{system.unquoted_line(message)}") }
+
+fn send_for_review(name: Str, reason: Review) -> Outcome {
+  complain("{name}: needs review: {reason.message()}")
+  :needs_review
+}
 
 fn read_table(file: cli.File) -> Table? {
   text = io.read_text(file.path()) catch e {
@@ -50,9 +64,13 @@ fn read_table(file: cli.File) -> Table? {
   }
 }
 
-fn process(file: cli.File?, listed: Table, room: Room) -> Outcome {
+fn process(file: cli.File?, goods: cli.File?, listed: Table, room: Room) -> Outcome {
   claim if result is :ready | :disagrees {
-    any print_label(_, _, _, _) returned outcome { outcome == result }
+    if goods is none {
+      any print_label(_, _, _, _) returned outcome { outcome == result }
+    } else {
+      any process_recipe(_, _, _, _, _) returned outcome { outcome == result }
+    }
   } else {
     Console.print never called
   }
@@ -63,10 +81,8 @@ fn process(file: cli.File?, listed: Table, room: Room) -> Outcome {
     return :failed
   }
 
-  print_label(name, bytes, listed, room) catch reason {
-    complain("{name}: needs review: {reason.message()}")
-    :needs_review
-  }
+  if goods is some(folder) { return process_recipe(name, bytes, folder, listed, room) }
+  print_label(name, bytes, listed, room) catch reason { send_for_review(name, reason) }
 }
 
 fn print_label(name: Str, bytes: [u8], listed: Table, room: Room) -> Outcome {
@@ -104,6 +120,75 @@ fn print_label(name: Str, bytes: [u8], listed: Table, room: Room) -> Outcome {
   if disagreements.is_empty() { :ready } else { :disagrees }
 }
 
+fn process_recipe(name: Str, bytes: [u8], folder: cli.File, listed: Table, room: Room) -> Outcome {
+  lines = recipe.lines(bytes)
+  if lines.is_empty() {
+    complain("deli-label: {name}: the recipe has no parts")
+    return :failed
+  }
+
+  // This carries on past a bad part, so that one run tells of them all.
+  var parts = List<dish.Part>(), worst = Outcome.ready
+  for line in lines {
+    outcome = add_part(edit parts, "{name}: line {line.number}", line.entry, folder, listed)
+    worst = worse(worst, outcome)
+  }
+
+  if worst is :needs_review | :failed { return worst }
+  print_dish(parts, listed, room) catch reason { return send_for_review(name, reason) }
+  worst
+}
+
+fn add_part(
+  edit parts: List<dish.Part>,
+  place: Str,
+  line: Entry?,
+  folder: cli.File,
+  listed: Table,
+) -> Outcome {
+  entry = line else {
+    complain(
+      "deli-label: {place}: expected \"GRAMS NAME\" or \"GRAMS NAME: FILE\", with 1 or more whole grams"
+    )
+    return :failed
+  }
+
+  (goods, outcome) = read_goods(place, entry.file, folder, listed)
+  name = dish.parse_name(entry.name, listed) catch reason {
+    return worse(outcome, send_for_review("{place}: the name \"{entry.name}\"", reason))
+  }
+
+  parts.push(dish.Part { grams: entry.grams, name, goods })
+  outcome
+}
+
+fn read_goods(place: Str, named: Text?, folder: cli.File, listed: Table) -> (Goods?, Outcome) {
+  file = named else return (none, :ready)
+  name: Text = if file.starts_with("/") { file } else { "{folder.text().trim_suffix("/")}/{file}" }
+  bytes = io.read(folder.path().resolve_inside(file)) catch e {
+    reason = match e {
+      system.OutsideError(_) => "it isn't a path inside the folder"
+      io.Error(error) => "{error.reason}"
+    }
+
+    complain("deli-label: {place}: {name}: {reason}")
+    return (none, :failed)
+  }
+
+  {
+    paragraphs = statement.parse(bytes, listed)
+    disagreements = emphasis.disagreements(paragraphs)
+    report(name, disagreements)
+    (Goods(paragraphs, listed), if disagreements.is_empty() { :ready } else { :disagrees })
+  } catch reason {
+    (none, send_for_review("{place}: {name}", reason))
+  }
+}
+
+fn print_dish(parts: [dish.Part], listed: Table, room: Room) {
+  Console.print(label.text(dish.wording(parts, listed), room).trim_suffix("\n"))
+}
+
 fn report(name: Str, disagreements: [Disagreement]) {
   claim Log.line.calls.size == disagreements.size
 
@@ -117,19 +202,18 @@ fn print_heading(file: cli.File, is_first: Bool) {
 
 fn main() -> u8 {
   claim if result == 0 {
-    every process(_, _, _) returned outcome { outcome is :ready }
+    every process(_, _, _, _) returned outcome { outcome is :ready }
   }
 
   options = cli.read<Options>("deli-label") catch e { return cli.report(e) }
   listed = read_table(options.allergens) else return Outcome.failed.exit_code
   room = Room { width: options.width, lines: options.lines }
-  if options.files.is_empty() { return process(none, listed, room).exit_code }
+  if options.files.is_empty() { return process(none, options.goods, listed, room).exit_code }
 
   var worst = Outcome.ready
   for at, file in options.files {
     if options.files.size > 1 { print_heading(file, at == 0) }
-    outcome = process(file, listed, room)
-    if Int(outcome) > Int(worst) { worst = outcome }
+    worst = worse(worst, process(file, options.goods, listed, room))
   }
 
   worst.exit_code

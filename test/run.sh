@@ -27,5 +27,26 @@ diff expected out
 expect_exit 2 "$PROGRAM" -a table missing
 expect_text err 'no such file or folder'
 
+mkdir -p goods/acme
+printf 'Pork, salt.\n' > goods/acme/ham
+ln -s acme/ham goods/alias
+printf 'Ham (Pork, salt).\n' > expected
+for file in acme/ham ./acme/ham alias "$PWD/goods/acme/ham"; do
+  echo "5 Ham: $file" > recipe
+  expect_exit 0 "$PROGRAM" -a table --goods goods/ recipe
+  diff expected out
+done
+
+# The command may read the table, but not as a part's statement.
+ln -s ../table goods/escape
+ln -s .. goods/up
+mkfifo goods/pipe
+for file in ../table "$PWD/table" escape up/table acme . pipe; do
+  printf '# Sandwich\n5 Ham: %s\n' "$file" > recipe
+  expect_exit 2 "$PROGRAM" -a table --goods goods recipe
+  expect_text err 'recipe: line 2'
+  [ ! -s out ]
+done
+
 expect_exit 0 "$PROGRAM" --help
 expect_text out usage
