@@ -9,7 +9,6 @@ import ./dish { Goods }
 import ./emphasis { Disagreement }
 import ./label { Room }
 import ./recipe { Entry }
-import ./review { Review }
 import ./source
 import ./statement
 
@@ -47,8 +46,8 @@ fn worse(a: Outcome, b: Outcome) -> Outcome {
 
 fn complain(message: Str) { Log.line("{system.unquoted_line(message)}") }
 
-fn send_for_review(name: Str, reason: Review) -> Outcome {
-  complain("{name}: needs review: {reason.message()}")
+fn send_for_review(name: Str, reason: Str) -> Outcome {
+  complain("{name}: needs review: {reason}")
   :needs_review
 }
 
@@ -82,7 +81,7 @@ fn process(file: cli.File?, goods: cli.File?, listed: Table, room: Room) -> Outc
   }
 
   if goods is some(folder) { return process_recipe(name, bytes, folder, listed, room) }
-  print_label(name, bytes, listed, room) catch reason { send_for_review(name, reason) }
+  print_label(name, bytes, listed, room) catch reason { send_for_review(name, reason.message()) }
 }
 
 fn print_label(name: Str, bytes: [u8], listed: Table, room: Room) -> Outcome {
@@ -135,7 +134,10 @@ fn process_recipe(name: Str, bytes: [u8], folder: cli.File, listed: Table, room:
   }
 
   if worst is :needs_review | :failed { return worst }
-  print_dish(parts, listed, room) catch reason { return send_for_review(name, reason) }
+  print_dish(parts, listed, room) catch reason {
+    return send_for_review(name, reason.message_for_dish())
+  }
+
   worst
 }
 
@@ -155,7 +157,7 @@ fn add_part(
 
   (goods, outcome) = read_goods(place, entry.file, folder, listed)
   name = dish.parse_name(entry.name, listed) catch reason {
-    return worse(outcome, send_for_review("{place}: the name \"{entry.name}\"", reason))
+    return worse(outcome, send_for_review("{place}: the name \"{entry.name}\"", reason.message()))
   }
 
   parts.push(dish.Part { grams: entry.grams, name, goods })
@@ -181,7 +183,7 @@ fn read_goods(place: Str, named: Text?, folder: cli.File, listed: Table) -> (Goo
     report(name, disagreements)
     (Goods(paragraphs, listed), if disagreements.is_empty() { :ready } else { :disagrees })
   } catch reason {
-    (none, send_for_review("{place}: {name}", reason))
+    (none, send_for_review("{place}: {name}", reason.message()))
   }
 }
 

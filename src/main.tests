@@ -436,3 +436,11 @@ test "a statement needn't fit the label by itself" with scenarios {
   expect run_recipe(files, "-w 11 -l 2", "1 Ham: ham")
     == CommandResult { stdout: "Ham (Pork.\nSalt. Oil).\n" }
 }
+
+test "a word that's too wide for a dish's label is quoted" with scenarios {
+  files = [("goods/ham", "Pork, rosemary.")]
+  expect run_recipe(files, "-w 9", "1 Ham: ham") == CommandResult {
+    exit_code: 3,
+    stderr: "stdin: needs review: \"rosemary).\" doesn't fit in 9 columns\n",
+  }
+}

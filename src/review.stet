@@ -16,7 +16,7 @@ pub type Review =
   | attached_warning(at: Position)
   | nothing_left
   | warning_in_name
-  | too_wide(at: Position, width: Int)
+  | too_wide(at: Position, width: Int, word: Text)
   | too_long(needed: Int, lines: Int)
 
 pub fn Review.message(self) -> Text {
@@ -35,7 +35,14 @@ pub fn Review.message(self) -> Text {
     :attached_warning(at) => "the warning at {at} can't be moved out of its sentence"
     :nothing_left => "the statement has nothing to put in the part's brackets"
     :warning_in_name => "a part's name can't have a warning"
-    :too_wide(at, width) => "the word at {at} doesn't fit in {width.with_noun("column", "columns")}"
+    :too_wide(at, width, _) =>
+      "the word at {at} doesn't fit in {width.with_noun("column", "columns")}"
     :too_long(needed, lines) => "it takes {needed} lines, and the label holds {lines}"
   }
+}
+
+// A dish's wording comes from several files, so a position wouldn't say which word is meant.
+pub fn Review.message_for_dish(self) -> Text {
+  :too_wide(_, width, word) = self else return @message()
+  "\"{word}\" doesn't fit in {width.with_noun("column", "columns")}"
 }

@@ -22,7 +22,7 @@ pub fn into_lines(run: [Judged], width: Int) -> List<Line> {
   var lines = List<Line>(), start = 0
   while start < run.size {
     size = first_line_size(run[start..], width)
-      else fail Review.too_wide(run[start].token.position, width)
+      else fail Review.too_wide(run[start].token.position, width, first_word(run[start..]))
     lines.push(run[start..start + size])
     start += size
   }
@@ -44,6 +44,13 @@ fn first_line_size(run: [Judged], width: Int) -> Int? {
   }
 
   size
+}
+
+// The wording up to where a line could first break.
+fn first_word(run: [Judged]) -> Text {
+  var end = 1
+  while end < run.size and not may_break(run[end - 1].token, run[end].token) { end += 1 }
+  matching.wording(run[..end])
 }
 
 // Punctuation stays with its word, and a percent sign with its number.

@@ -29,6 +29,7 @@ test "a word is never cut" {
   expect wrapped("salt, mozzarella.", 10) fails :too_wide(
     source.Position { line: 1, column: 7 },
     10,
+    "mozzarella.",
   )
 }
 
