@@ -1,6 +1,7 @@
 // These tests run the real main on a simulated machine.
 import tasks
 import server/scenarios { CommandResult, run_command, start_command }
+import ./kitchens
 import ./samples { sample_table, table_text }
 import ./suppliers { Part }
 
@@ -443,4 +444,47 @@ test "a word that's too wide for a dish's label is quoted" with scenarios {
     exit_code: 3,
     stderr: "stdin: needs review: \"rosemary).\" doesn't fit in 9 columns\n",
   }
+}
+
+type Items = List<kitchens.Item> where 1 <= it.size <= 4
+
+test "a drawn recipe gets exactly its label, and a report for each disagreement" (
+  items: Items,
+  width: Width,
+) with scenarios {
+  with_tool(() => {
+    for at, item in items { scenarios.write_file("{at}.txt", item.statement()) }
+    ran = run_command("-a table --goods . -w {width}", input: kitchens.recipe(items))
+    expected = kitchens.label(items, width)
+    reports = kitchens.reports(items)
+    expect ran.stdout == (expected else "")
+    expect ran.stderr.count("by the supplier") == reports
+    expect ran.exit_code == if expected is none { 3 } else { min(reports, 1) }
+  })
+}
+
+// Puts signs and words into a valid statement, wherever they fall.
+test "a damaged statement keeps to its own brackets, or gets no label" (edits: List<(u8, Scrap)>) {
+  var text = "Ingredients: egg (2% [nut]), salt. Contains: MILK and soy.\n\nOil (may contain nuts)."
+  for (position, scrap) in edits { text.insert(Int(position) % (text.size + 1), scrap.text) }
+  listed = sample_table()
+  goods = Goods(statement.parse(text, listed), listed) catch _ { return }
+  expect brackets.depths(goods.bracketed.map(word => word.token)).size > 0
+  part = dish.Part { grams: 1, name: dish.parse_name("Ham", listed), goods }
+  printed = label.text(dish.wording([part], listed), Room { width: 10_000, lines: none })
+  expect printed.starts_with("Ham (") and printed.lines()[0].ends_with(").")
+}
+
+table Scrap   | text: Str {
+  stop        | ". "
+  comma       | ","
+  colon       | ":"
+  line_break  | "\n"
+  blank_line  | "\n\n"
+  open        | "("
+  close       | ")"
+  pair        | "()"
+  star        | "*"
+  declaration | ". Contains egg. "
+  warning     | " May contain soy. "
 }
