@@ -9,6 +9,7 @@ pub type Table {
   pub readonly phrases: Map<List<Text>, Meaning>,  // A phrase is the keys of its tokens.
   pub readonly longest: Size,
   pub readonly names: Map<Text, Text>,  // each allergen as its first row spells it, by `caseless`
+  pub readonly allergen_words: Set<Text>,  // the keys that are in any allergen's phrases
 }
   claim every phrase, _ in @phrases { phrase.size <= @longest }
 
@@ -29,7 +30,7 @@ pub fn Mistake.message(self) -> Text {
 
 // Reads lines such as "milk: butter, whey" and "except: cocoa butter".
 pub fn parse(text: Str) -> Table {
-  var listed = Table { phrases: Map(), longest: 0, names: Map() }
+  var listed = Table { phrases: Map(), longest: 0, names: Map(), allergen_words: Set() }
   for row in tokens.of_text(text).chunks_by(token => token.position.line) {
     comment_at = row.find_where(token => token.key == "#") else row.size
     if comment_at > 0 { listed.add_row(row[..comment_at], row[0].position.line) }
@@ -38,16 +39,6 @@ pub fn parse(text: Str) -> Table {
   if not listed.phrases.any((_, meaning) => meaning is :allergen(_)) { fail Mistake.no_allergens }
   listed.add_other_forms()
   listed
-}
-
-// The keys that are in any allergen's phrases.
-pub fn Table.allergen_words(self) -> Set<Text> {
-  var words = Set<Text>()
-  for phrase, meaning in @phrases {
-    if meaning is :allergen(_) { words.extend(phrase) }
-  }
-
-  words
 }
 
 // Texts that differ only in their capitals are the same here. Unlike a key, it keeps accents.
@@ -191,5 +182,6 @@ fn plural(word: Str) -> Text {
 
 fn Table.put(edit self, take phrase: List<Text>, take meaning: Meaning) {
   @longest = max(@longest, phrase.size)
+  if meaning is :allergen(_) { @allergen_words.extend(phrase) }
   @phrases[phrase] = meaning
 }

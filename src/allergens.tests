@@ -48,7 +48,7 @@ test "a row of exceptions may be headed in full" {
 test "no form of the word except names an allergen" {
   heading = "except{each("", "s", "ed", "ing", "ion", "ions", " for")}"
   listed = parse("milk:\n{each(heading, heading.upper_ascii())} : cocoa butter")
-  expect listed.allergen_words() == Set.of<Text>(["milk", "milks"])
+  expect listed.allergen_words == Set.of<Text>(["milk", "milks"])
 }
 
 // Each word has its regular plural. Some share one, and some are both a singular and a plural.

@@ -73,10 +73,7 @@ pub fn parse(bytes: [u8], listed: Table) -> List<Paragraph> {
     words: matching.judge(section.tokens, listed),
   })
 
-  allergen_words = listed.allergen_words()
-  for paragraph in paragraphs {
-    check_no_allergen_is_split(paragraph.words, listed, allergen_words)
-  }
+  for paragraph in paragraphs { check_no_allergen_is_split(paragraph.words, listed) }
 
   proof flat_map_same(
     paragraphs,
@@ -120,14 +117,14 @@ fn check_words_are_whole(run: [Token]) {
 
 // Text that's pasted from a page keeps such a hyphen but may lose the line break, as in "al- monds"
 // or "E- 220".
-fn check_no_allergen_is_split(words: [Judged], listed: Table, allergen_words: Set<Text>) {
+fn check_no_allergen_is_split(words: [Judged], listed: Table) {
   for at in 2..words.size {
     hyphen = words[at - 1].token
     if hyphen.key != "-" or words[at - 2].is_allergen() or words[at].is_allergen() { continue }
     first = words[at - 2].token
     second = words[at].token
     is_range = first.kind is :number and words.get(at - 3)?.token.key != "e"  // as in "2-20%"
-    splits_word = not is_range and allergen_words.has("{first.key}{second.key}")
+    splits_word = not is_range and listed.allergen_words.has("{first.key}{second.key}")
     splits_phrase = words[at].decider is none
       and listed.phrases.get([first.key, second.key]) is some(:allergen(_))
     if splits_word or splits_phrase { fail Review.split_word(hyphen.position) }

@@ -30,3 +30,25 @@ expect_whole warnings 80
 repeat 30000 'Salt, oil may be old. May have come into contact with MILK. ' > sentences
 expect_whole sentences 80
 [ "$(wc -l < label)" -eq 60000 ]
+
+# A dish of those statements, and of many small parts that each have a warning of their own.
+mkdir goods
+mv long deep warnings sentences goods
+{ printf 'Salt. Contains milk'; repeat 100000 ', milk and additives'; } > goods/declared
+awk 'BEGIN {
+  print "9 Long: long\n8 Deep: deep\n7 Warnings: warnings\n6 Sentences: sentences\n5 Declared: declared"
+  for (i = 0; i < 5000; i++) {
+    file = "goods/" i
+    print "Oil. May contain seed " i "." > file
+    close(file)
+    print i % 4 + 1, "Part:", i
+  }
+}' > recipe
+code=0
+"$PROGRAM" -a table --goods goods -w 10000000 recipe > label 2> reports || code=$?
+[ "$code" -eq 1 ]
+[ "$(wc -l < reports)" -eq 200001 ]
+[ "$(wc -l < label)" -eq 5004 ]
+[ "$(grep -o 'Part (Oil)' label | wc -l)" -eq 5000 ]
+grep -qF 'Declared (Salt)' label
+[ "$(sed -n 2p label)" = 'Contains: <b>milk</b>, <b>additive</b>.' ]
