@@ -1,5 +1,6 @@
 // Works out what a part's brackets hold on a dish's label, from its supplier's statement.
 import ./allergens { Table }
+import ./brackets
 import ./matching { Judged }
 import ./review { Review }
 import ./sections
@@ -11,11 +12,52 @@ pub const comma: List<Judged> = matching.unmarked(",")
 // Its gap is the widest since the sentence before, where a warning counts as a blank line.
 data Sentence { gap: Gap, words: List<Judged> }
 
+spec fn words_of(all: [Sentence]) -> [Judged] { all.flat_map(sentence => sentence.words) }
+
+spec fn kept_words(all: [Sentence], listed: Table) -> [Judged] {
+  words_of(all.filter(sentence => not only_names_allergens(sentence.words, listed)))
+}
+
+spec fn outside_warnings(paragraphs: [Paragraph]) -> [Judged] {
+  paragraphs
+    .filter(paragraph => paragraph.role is :ingredients)
+    .flat_map(paragraph => paragraph.words)
+}
+
+// The words and their marks, apart from spaces, commas and full stops.
+spec fn essence(words: [Judged]) -> [(Text, Bool)] {
+  words
+    .filter(word => word.token.key is not "," | ".")
+    .map(word => (word.token.text, word.is_allergen()))
+}
+
+spec fn is_heading(words: [Judged]) -> Bool {
+  match words {
+    [] => true
+    [word] => word.token.key == "ingredients"
+    [word, colon] => word.token.key == "ingredients" and colon.token.key == ":"
+    else => false
+  }
+}
+
+spec fn is_allergen_or_link(word: Judged) -> Bool {
+  word.is_allergen() or word.token.key is "," | "and" | "-"
+}
+
 pub fn of(paragraphs: [Paragraph], listed: Table) -> List<Judged> {
+  // Apart from the heading and the sentences that only name allergens, all is kept in its order.
+  claim if succeeds {
+    essence(result) == essence(kept_words(without_heading(sentences(paragraphs)), listed))
+  }
+
+  // So nothing can close the part's own bracket, or leave it open.
+  claim if succeeds { brackets.is_balanced(result.map(word => word.token)) }
+
   check_warnings_can_move(paragraphs)
   var words = joined(without_heading(sentences(paragraphs)), listed)
   if words.last()?.token.key is some("." | ",") { _ = words.pop() }
   if not words.any(word => word.token.kind is :word | :number) { fail Review.nothing_left }
+  _ = brackets.depths(words.map(word => word.token)) catch _ { panic("sentences are kept whole") }
   words
 }
 
@@ -31,6 +73,8 @@ fn check_warnings_can_move(paragraphs: [Paragraph]) {
 
 // All but the warnings.
 fn sentences(paragraphs: [Paragraph]) -> List<Sentence> {
+  claim if succeeds { words_of(result) == outside_warnings(paragraphs) }
+
   var found = List<Sentence>()
   for at, paragraph in paragraphs {
     if paragraph.role is :warning { continue }
@@ -42,8 +86,15 @@ fn sentences(paragraphs: [Paragraph]) -> List<Sentence> {
 }
 
 fn sentences_in(paragraph: Paragraph, follows_warning: Bool) -> List<Sentence> {
+  claim if succeeds { words_of(result) == paragraph.words }
+
   var found = List<Sentence>(), start = 0
-  for size in sections.sentence_sizes(paragraph.tokens()) {
+  sizes = sections.sentence_sizes(paragraph.tokens())
+  for at, size in sizes {
+    invariant start == sizes[..at].sum()
+      and 0 <= start <= paragraph.words.size
+      and words_of(found) == paragraph.words[..start]
+
     words = paragraph.words[start..start + size]
     gap: Gap = if start == 0 and follows_warning { :blank_line } else { words[0].token.gap }
     found.push(Sentence { gap, words })
@@ -54,6 +105,10 @@ fn sentences_in(paragraph: Paragraph, follows_warning: Bool) -> List<Sentence> {
 }
 
 fn without_heading(take all: List<Sentence>) -> List<Sentence> {
+  claim any size in 0..=min(2, words_of(old all).size) {
+    is_heading(words_of(old all)[..size]) and words_of(result) == words_of(old all)[size..]
+  }
+
   if all.size > 0 {
     all[0].words.remove_range(0, opening_size(all[0].words, "ingredients"))
   }
@@ -68,8 +123,12 @@ fn opening_size(words: [Judged], key: Str) -> Int {
 }
 
 fn joined(all: [Sentence], listed: Table) -> List<Judged> {
+  claim essence(result) == essence(kept_words(all, listed))
+
   var words = List<Judged>(), gap = Gap.touching
-  for sentence in all {
+  for at, sentence in all {
+    invariant essence(words) == essence(kept_words(all[..at], listed))
+
     if Int(sentence.gap) > Int(gap) { gap = sentence.gap }
     if sentence.words.is_empty() or only_names_allergens(sentence.words, listed) { continue }
     add_sentence(edit words, sentence.words, gap)
@@ -81,6 +140,7 @@ fn joined(all: [Sentence], listed: Table) -> List<Judged> {
 
 fn add_sentence(edit words: List<Judged>, sentence: [Judged], gap: Gap) {
   require sentence.size > 0
+  claim essence(words) == essence(old words) + essence(sentence)
 
   if gap is :blank_line
       and words.last() is some(last)
@@ -94,6 +154,13 @@ fn add_sentence(edit words: List<Judged>, sentence: [Judged], gap: Gap) {
 
 // This is true of "Contains: milk and eggs.", which the dish's own "Contains:" line replaces.
 fn only_names_allergens(sentence: [Judged], listed: Table) -> Bool {
+  // No other food is lost with such a sentence.
+  claim if result {
+    sentence.size > 0 and sentence[0].token.key == "contains" and every at in 1..sentence.size {
+      is_allergen_or_link(sentence[at]) or sentence[at].token.key is ":" | "." | "!"
+    }
+  }
+
   start = opening_size(sentence, "contains")
   if start == 0 { return false }
   rest = sentence[start..]
@@ -103,10 +170,20 @@ fn only_names_allergens(sentence: [Judged], listed: Table) -> Bool {
 
 // A name may have "and" in it, so this tries each way to divide the list.
 fn is_list_of_names(list: [Judged], listed: Table) -> Bool {
+  claim if result {
+    every word in list { is_allergen_or_link(word) }
+  }
+
   max_name_size = 2 * listed.longest  // Hyphens don't count toward a phrase's length.
   var is_list_up_to = List.filled(list.size + 1, false)
   is_list_up_to[0] = true
   for start in 0..list.size {
+    invariant is_list_up_to.size == list.size + 1 and every size, is_list in is_list_up_to {
+      if is_list {
+        every at in 0..size { is_allergen_or_link(list[at]) }
+      }
+    }
+
     if not is_list_up_to[start] { continue }
     if is_link(list[start]) { is_list_up_to[start + 1] = true }
     for end in start + 1..min(start + max_name_size, list.size) + 1 {

@@ -151,6 +151,10 @@ fn place(edit sections: List<Section>, role: Role, run: [Token], start: Int, end
 
 // The size of each sentence in a section.
 pub fn sentence_sizes(run: [Token]) -> List<Int> {
+  claim if succeeds {
+    result.sum() == run.size and every size in result { size > 0 }
+  }
+
   depths = brackets.depths(run)
   var sizes = List<Int>(), start = 0
   for end in 1..run.size + 1 {
