@@ -5,6 +5,10 @@ import ./tokens { Gap, Token }
 // One phrase can stand for several allergens, as soy sauce does for soy and wheat.
 pub type Meaning = allergen(names: List<Text>) | exception
 
+pub fn Meaning.names(self) -> List<Text> {
+  if self is :allergen(names) { names } else { [] }
+}
+
 pub type Table {
   pub readonly phrases: Map<List<Text>, Meaning>,  // A phrase is the keys of its tokens.
   pub readonly longest: Size,
@@ -12,6 +16,15 @@ pub type Table {
   pub readonly allergen_words: Set<Text>,  // the keys that are in any allergen's phrases
 }
   claim every phrase, _ in @phrases { phrase.size <= @longest }
+  claim every _, meaning in @phrases { is_named(meaning, @names) }
+
+pub spec fn is_named(meaning: Meaning, names: Map<Text, Text>) -> Bool {
+  if meaning is :allergen(own) {
+    every name in own { names.has(caseless(name)) }
+  } else {
+    true
+  }
+}
 
 pub type Mistake =
   | no_name(line: Int)
@@ -107,6 +120,8 @@ fn Table.add_row(edit self, row: [Token], line: Int) {
 }
 
 fn Table.add_phrase(edit self, written: [Token], meaning: Meaning, line: Int) {
+  proved require is_named(meaning, @names)
+
   if not is_phrase(written) { fail Mistake.bad_phrase(line, tokens.wording(written)) }
   phrase = phrase_of(written)
   both = combined(@phrases.get(phrase) else meaning, meaning)
@@ -181,6 +196,8 @@ fn plural(word: Str) -> Text {
 }
 
 fn Table.put(edit self, take phrase: List<Text>, take meaning: Meaning) {
+  proved require is_named(meaning, @names)
+
   @longest = max(@longest, phrase.size)
   if meaning is :allergen(_) { @allergen_words.extend(phrase) }
   @phrases[phrase] = meaning

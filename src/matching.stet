@@ -86,21 +86,44 @@ pub proof fn no_allergen_is_made_up(words: [Judged], listed: Table, at: Size) {
   prove allergens.compared(run).has(at)
 }
 
-// The allergens of each phrase that's the longest for some word. A word has only one decider, so
-// going by those could miss a phrase that ties with it.
+// One of this allergen's phrases is the longest for some word.
+pub spec fn has_allergen(words: [Judged], listed: Table, name: Text) -> Bool {
+  run = words.map(word => word.token)
+  keys = allergens.compared(run).map(at => run[at].key)
+  any found: Match {
+    names_allergen(found, name) and decides_a_word(found, keys, listed)
+  }
+}
+
+spec fn names_allergen(found: Match, name: Text) -> Bool {
+  found.meaning is :allergen(names) and names.has(name)
+}
+
+spec fn decides_a_word(found: Match, keys: [Text], listed: Table) -> Bool {
+  any at in found.start..found.end { is_verdict(found, at, keys, listed) }
+}
+
+// A word has only one decider, so going by those could miss a phrase that ties with it.
 pub fn allergens_among(words: [Judged], listed: Table) -> List<Text> {
+  claim every name: Text { result.has(name) == has_allergen(words, listed, name) }
+  claim every name in result { listed.names.has(allergens.caseless(name)) }
+
   run = words.map(word => word.token)
   keys: List<Text> = allergens.compared_positions(run).map(at => run[at].key)
-  best = deciders(keys, listed)
-  var found = List<Text>()
-  for candidate in all_matches(keys, listed) {
-    :allergen(names) = candidate.meaning else continue
-    if best[candidate.start..candidate.end].any(held => held?.rank() == candidate.rank()) {
-      found.extend(names)
-    }
+  deciding_matches(keys, listed).flat_map(found => found.meaning.names())
+}
+
+fn deciding_matches(keys: [Text], listed: Table) -> List<Match> {
+  claim every found: Match {
+    if found.meaning is :allergen(_) { result.has(found) == decides_a_word(found, keys, listed) }
   }
 
-  found
+  best = deciders(keys, listed)
+  all_matches(keys, listed).filter(found => ties_somewhere(found, best))
+}
+
+fn ties_somewhere(found: Match, best: [Match?]) -> Bool {
+  any at in found.start..found.end { best[at] is some(held) and held.rank() == found.rank() }
 }
 
 pub fn wording(run: [Judged]) -> Text { tokens.wording(run.map(judged => judged.token)) }
