@@ -120,6 +120,22 @@ fn print_label(name: Str, bytes: [u8], listed: Table, room: Room) -> Outcome {
 }
 
 fn process_recipe(name: Str, bytes: [u8], folder: cli.File, listed: Table, room: Room) -> Outcome {
+  // A label is printed only when each of the recipe's lines has given its part.
+  claim before print_dish(parts, _, _) {
+    parts.size == recipe.lines(bytes).size
+      and every at, line in recipe.lines(bytes) { is_part_for(parts[at], line.entry, listed) }
+  }
+
+  claim if result is :ready | :disagrees {
+    print_dish returned _
+  } else {
+    Console.print never called
+  }
+
+  claim if result is :ready {
+    every read_goods(_, _, _, _) returned found { found.1 is :ready }
+  }
+
   lines = recipe.lines(bytes)
   if lines.is_empty() {
     complain("deli-label: {name}: the recipe has no parts")
@@ -128,7 +144,12 @@ fn process_recipe(name: Str, bytes: [u8], folder: cli.File, listed: Table, room:
 
   // This carries on past a bad part, so that one run tells of them all.
   var parts = List<dish.Part>(), worst = Outcome.ready
-  for line in lines {
+  for at, line in lines {
+    invariant if worst is :ready | :disagrees {
+      parts.size == at
+        and every done in 0..at { is_part_for(parts[done], lines[done].entry, listed) }
+    }
+
     outcome = add_part(edit parts, "{name}: line {line.number}", line.entry, folder, listed)
     worst = worse(worst, outcome)
   }
@@ -141,6 +162,14 @@ fn process_recipe(name: Str, bytes: [u8], folder: cli.File, listed: Table, room:
   worst
 }
 
+spec fn is_part_for(part: dish.Part, line: Entry?, listed: Table) -> Bool {
+  line is some(entry)
+    and part.grams == entry.grams
+    and dish.parse_name(entry.name, listed) returns name
+    and part.name == name
+    and (part.goods is none) == (entry.file is none)
+}
+
 fn add_part(
   edit parts: List<dish.Part>,
   place: Str,
@@ -148,6 +177,10 @@ fn add_part(
   folder: cli.File,
   listed: Table,
 ) -> Outcome {
+  claim if result is :ready | :disagrees {
+    parts.last() is some(part) and parts == old parts + [part] and is_part_for(part, line, listed)
+  }
+
   entry = line else {
     complain(
       "deli-label: {place}: expected \"GRAMS NAME\" or \"GRAMS NAME: FILE\", with 1 or more whole grams"
@@ -165,6 +198,14 @@ fn add_part(
 }
 
 fn read_goods(place: Str, named: Text?, folder: cli.File, listed: Table) -> (Goods?, Outcome) {
+  claim if result.1 is :ready | :disagrees { (result.0 is none) == (named is none) }
+
+  // Each disagreement is reported, and a part that has one is never called ready.
+  claim if result.0 is some(goods) {
+    (any report(_, all) returned _ { all == emphasis.disagreements(goods.paragraphs) })
+      and (result.1 is :ready) == emphasis.disagreements(goods.paragraphs).is_empty()
+  }
+
   file = named else return (none, :ready)
   name: Text = if file.starts_with("/") { file } else { "{folder.text().trim_suffix("/")}/{file}" }
   bytes = io.read(folder.path().resolve_inside(file)) catch e {
@@ -188,6 +229,12 @@ fn read_goods(place: Str, named: Text?, folder: cli.File, listed: Table) -> (Goo
 }
 
 fn print_dish(parts: [dish.Part], listed: Table, room: Room) {
+  claim if fails { Console.print never called }
+  claim if succeeds {
+    label.lay_out(dish.wording(parts, listed), room) returns blocks
+      and io.printed() == label.printed(blocks)
+  }
+
   Console.print(label.text(dish.wording(parts, listed), room).trim_suffix("\n"))
 }
 
