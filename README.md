@@ -1,6 +1,6 @@
 # deli-label
 
-Turns a supplier's ingredient statement into text for a deli scale's label. It marks the allergens in the store's own table, wraps the wording, and reports wherever the supplier's emphasis disagrees with the table.
+Turns a supplier's ingredient statement into text for a deli scale's label. It marks the allergens in the store's own table, wraps the wording, and reports wherever the supplier's emphasis disagrees with the table. It can also make one label for a dish from several suppliers' statements.
 
 Build it with `stet build`, which writes tmp/main. Then:
 
@@ -23,8 +23,8 @@ Each file is one statement, in English and UTF-8. With no file, it reads standar
 |-|-|
 | 0 | Every label is ready. |
 | 1 | Every label was written, but a supplier's emphasis disagrees with the table. |
-| 3 | A statement needs review, and got no label. The report says why, such as unbalanced brackets or too little room. |
-| 2 | An option or the table is wrong, or a file can't be read. |
+| 3 | A statement or a recipe needs review, and got no label. The report says why, such as unbalanced brackets or too little room. |
+| 2 | An option, the table or a recipe is wrong, or a file can't be read. |
 
 ## The table
 
@@ -43,6 +43,32 @@ A warning starts a line of its own. The program knows wordings such as "may cont
 
 NOTES.md says what counts as a warning or as a supplier's emphasis, and what else goes for review.
 
+## Dishes
+
+With `--goods FOLDER`, each file, or standard input, is a recipe, and gets one label. This is sample/sandwich.txt:
+
+    # Ham sandwich
+    40 Ham: ham.txt
+    80 Bread: acme/bread.txt
+    5 Butter
+    10 Lettuce
+
+Each line is a part: its weight in whole grams, its name, and optionally a colon and its statement's file inside the folder. Blank lines and lines that start with # are skipped.
+
+    $ tmp/main --allergens sample/allergens.txt --goods sample/goods sample/sandwich.txt
+    Bread (<b>WHEAT</b> flour, water), Ham (Pork,
+    salt), Lettuce, <b>Butter</b>.
+    Contains: <b>milk</b>, <b>wheat</b>.
+    May contain <b>SESAME</b>.
+
+- **The parts** go heaviest first, with ties in the recipe's order. A part's brackets hold all of its statement but the warnings, a leading "Ingredients:", a final full stop or comma, and any sentence that's just "Contains" and allergens' names from the table. So "Contains: MILK and EGGS." goes, but "Contains WHEY." stays. Where a blank line or a warning divided the statement, a comma is added, unless there's a full stop, comma, semicolon or colon already.
+- **"Contains:"** names each allergen that's in a part's name, or in its statement outside the warnings. They're in the table's order, and spelled as in their first rows. With no allergens, there's no such line.
+- **The warnings** follow word for word, in the order of the parts. Only the first is printed of those that differ just in capitals, emphasis, spacing or a final full stop.
+
+`--width` and `--lines` apply to the whole label. Disagreements are reported as for each statement alone. A part's name is read like a statement and marked, but never reported.
+
+A recipe goes for review if any of its statements or names would, if a name has a warning, or if nothing is left for a part's brackets. It also does if a warning begins in the middle of both a sentence and a line, as in "Rind not suitable for consumption.", unless it has brackets of its own. A bad line, a file that's unreadable or outside the folder, or a recipe with no parts gives exit code 2. One run tells you of every such line and file.
+
 ## Limits
 
 Each of these can give a wrong label with exit code 0, so read a new label before you use it.
@@ -50,6 +76,7 @@ Each of these can give a wrong label with exit code 0, so read a new label befor
 - **A warning in wording that the program doesn't know stays with the ingredients, and isn't reported.** "Pork, salt. Could have touched NUTS." comes out as one line.
 - **An exception reaches across a line break,** since suppliers wrap their text. If "Sugar, cocoa" and "butter, salt." are two lines that lack a comma between them, they're read as cocoa butter, and the butter isn't marked.
 - **A warning needn't end with a full stop,** so it can end in the wrong place. If the line "May contain NUTS," is followed by "sugar, water.", those ingredients are printed as part of the warning. If "May contain NUTS" is followed by a blank line and "EGG", the egg is printed as an ingredient.
+- **A dish's "Contains:" line counts every mention outside a warning.** Even "Free from nuts" puts nuts on it, and so does a warning in wording that the program doesn't know.
 
 ## What's proved
 
@@ -62,8 +89,14 @@ These hold for every statement and every table, from the statement's bytes to th
 5. **Unbalanced brackets get no label.** A label is printed only if the brackets in the statement as it was written balance, and no part of one is printed for a statement that goes for review. Which characters open and close each shape of bracket is only tested.
 6. **Disagreements are reported.** Every word whose emphasis disagrees with the table is quoted in a report that says how, apart from the words that NOTES.md leaves out, and each report points at such a word. When a label is printed, so is a line for each report, and the exit code is 0 only if there were none. What counts as the supplier's emphasis, which words can't name a food, and the text of those lines are only tested.
 
+For a dish, each statement is read by the same code, and the whole label is wrapped and printed as in rule 2. A label is printed only if every line of the recipe gave a part, and no piece of one is printed otherwise.
+
+8. **"Contains:" has the right allergens.** The names that are chosen for it are those of every allergen with a phrase that's the longest for some word, in a part's name or outside its statement's warnings, and no others. Naming each once, their order, ignoring capitals, and writing the names on the line are only tested.
+9. **Every part is there, whole.** The label begins with each part once, heaviest first and with ties in order, as its name and then its own brackets. Those hold the statement's words outside its warnings, in order and with the same marks, apart from spaces, commas and full stops. All that can be missing is a leading "Ingredients:", and sentences that have only "Contains", allergens, "and" and punctuation. Which of those go, and where commas are added, are only tested. That the brackets within a part balance is checked on every run.
+10. **Every warning is there, on lines of its own.** After the parts and "Contains:" come just the parts' warnings, word for word, and each is either printed or counts as the same as one that is. Which count as the same, their order, and refusing one that can't be moved are only tested.
+
 ## What else is only tested
 
-The proofs don't say that a sound statement gets a label. A test draws statements with nested brackets, footnotes, suppliers' marks and warnings, and compares the command's label, exit code and number of reports with a model's. Rule 7, that an allergen is found in the singular and in the plural, is tested on drawn tables against a model. Refusing a word that a hyphen splits, or a list with no commas, is only tested. Reading the options and the files, and going through a batch, are too.
+The proofs don't say that a sound statement gets a label. A test draws statements with nested brackets, footnotes, suppliers' marks and warnings, and compares the command's label, exit code and number of reports with a model's. Rule 7, that an allergen is found in the singular and in the plural, is tested on drawn tables against a model. Refusing a word that a hyphen splits, or a list with no commas, is only tested. Reading the options, the files and a recipe's lines, keeping to the goods folder, and going through a batch, are too. Another test draws recipes, and compares their labels, exit codes and numbers of reports with a model's.
 
 Indexes, arithmetic and a few helpers' `require` lines are checked at run time, and the proofs don't cover a run that one of those stops.

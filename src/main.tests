@@ -488,3 +488,8 @@ table Scrap   | text: Str {
   declaration | ". Contains egg. "
   warning     | " May contain soy. "
 }
+
+test "even free from an allergen counts, as README.md says" with scenarios {
+  expect run_recipe([("goods/ham", "Pork. Free from MILK.")], "", "1 Ham: ham")
+    == CommandResult { stdout: "Ham (Pork. Free from <b>MILK</b>).\nContains: <b>milk</b>.\n" }
+}

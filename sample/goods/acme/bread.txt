@@ -1,0 +1,1 @@
+Ingredients: WHEAT flour, water. Contains: WHEAT. May contain SESAME.
