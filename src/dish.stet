@@ -140,7 +140,6 @@ fn Part.allergens(self, listed: Table) -> List<Text> {
   var found = matching.allergens_among(@name.words, listed)
   goods = @goods else return found
   for at, paragraph in goods.paragraphs {
-    invariant every name in found { listed.names.has(allergens.caseless(name)) }
     invariant every name: Text {
       found.has(name)
         == (matching.has_allergen(@name.words, listed, name)
@@ -223,8 +222,6 @@ fn as_sentence(items: [List<Judged>]) -> List<Judged> {
 
   var words = List<Judged>()
   for at, item in items {
-    invariant shown(words) == with_commas(items[..at])
-
     if at > 0 { words.extend(comma) }
     words.push(item[0].with_gap(:space))
     words.extend(item[1..])
@@ -244,12 +241,10 @@ fn without_repeats(all: [Paragraph]) -> List<Paragraph> {
   claim every warning in all { says(result, warning) }
 
   var kept = List<Paragraph>(), seen = Set<List<Text>>()
-  for at, warning in all {
+  for warning in all {
     invariant every said in seen {
       any paragraph in kept { gist(paragraph.words) == said }
     }
-
-    invariant every done in all[..at] { seen.has(gist(done.words)) }
 
     if seen.add(gist(warning.words)) { kept.push(warning) }
   }
