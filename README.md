@@ -92,7 +92,7 @@ These hold for every statement and every table, from the statement's bytes to th
 For a dish, each statement is read by the same code, and the whole label is wrapped and printed as in rule 2. A label is printed only if every line of the recipe gave a part, and no piece of one is printed otherwise.
 
 8. **"Contains:" has the right allergens.** The names that are chosen for it are those of every allergen with a phrase that's the longest for some word, in a part's name or outside its statement's warnings, and no others. Naming each once, their order, ignoring capitals, and writing the names on the line are only tested.
-9. **Every part is there, whole.** The label begins with each part once, heaviest first and with ties in order, as its name and then its own brackets. Those hold the statement's words outside its warnings, in order and with the same marks, apart from spaces, commas and full stops. All that can be missing is a leading "Ingredients:", and sentences that have only "Contains", allergens, "and" and punctuation. Which of those go, and where commas are added, are only tested. That the brackets within a part balance is checked on every run.
+9. **Every part is there, whole.** The label begins with each part once, heaviest first and with ties in order, as its name and then its own brackets. Those hold the statement's words outside its warnings, in order and with the same marks, apart from spaces, commas and full stops. All that can be missing is a leading "Ingredients:", and sentences that have only "Contains", allergens, "and" and punctuation. Where a sentence ends, which of those go, and where commas are added are only tested. That the brackets within a part balance is checked on every run.
 10. **Every warning is there, on lines of its own.** After the parts and "Contains:" come just the parts' warnings, word for word, and each is either printed or counts as the same as one that is. Which count as the same, their order, and refusing one that can't be moved are only tested.
 
 ## What else is only tested
