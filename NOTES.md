@@ -1,8 +1,8 @@
 # Notes
 
 ## Open questions
-- Should "Contains: MILK" be left out of a part's brackets when it starts a line, but the line before has no stop? Today it stays, since a line break doesn't end a sentence. Its allergens are counted either way.
-- Are "May contain shell fish" and "May contain shellfish" one warning? Today both are printed, since a space inside a word can change the allergen, as in "pea nuts".
+- With `--capitals`, should a supplier's capitals stay on a word that's no allergen? Today "Cocoa BUTTER" prints as "Cocoa butter", since capitals are the emphasis, and rule 3 allows that only on allergens. The cost is that an acronym such as "EDTA" prints as "edta".
+- Should a part's statement such as "Chickpeas", with "Contains: SESAME" on the next line, get a label? Today it goes for review, as it does alone, since it has a lone food on a line and no commas.
 
 ## Rules that must always hold
 1. No ingredient is dropped, changed or reordered. A label that can't hold them all goes for review.
@@ -15,15 +15,22 @@
 8. A dish's "Contains:" line names every allergen that a part has outside its warnings, and no other.
 9. Every part of a dish is on its label, with all of its ingredients in its supplier's order, and none of them strays into another part's brackets.
 10. Every warning of every part is on the dish's label, and never shares a line with the ingredients or with "Contains:".
+11. With `--capitals`, every allergen on the label is in capitals, and the label has no `<b>` or `</b>`.
 
 ## Other rules
 Wording
-- The marks are `<b>` and `</b>`, and take no room. The supplier's capitals are kept.
+- Without `--capitals`, the marks are `<b>` and `</b>`, which take no room, and the supplier's capitals are kept.
 - A statement's label adds no words, not even "Ingredients:". Percentages are kept as written, and aren't added up.
 - Only the supplier's emphasis marks, invisible characters and extra white space are removed.
 - A line break is read as a space, even inside an exception such as cocoa butter. A blank line starts a new line, except inside brackets or beside a comma, a semicolon or a colon.
 - A form feed or a vertical tab counts as a line break.
 - Lines break at spaces, before an opening bracket, and after a comma, semicolon, colon, hyphen or slash. Punctuation stays with its word.
+
+With `--capitals`
+- A word that's no allergen, and has two capitals in a row, is printed wholly in small letters. That includes a part's name, "INGREDIENTS" and the first word of a sentence.
+- A lone capital stays, as in "vitamin A" or "E330", unless an apostrophe joins it to the end of a word in capitals, as in "BAKER'S".
+- A word is measured as it's printed, so "ß" takes two columns once it's "SS".
+- Styled letters that have no other case, such as the mathematical bold in "𝐦𝐢𝐥𝐤", become plain ones when their word has to change case.
 
 The table
 - A row whose name starts with "except", as "exceptions" does, lists exceptions.
@@ -71,6 +78,7 @@ Recipes
 A part's brackets
 - "Ingredients" is leading if only warnings come before it. The singular, "Ingredient", stays.
 - A "Contains" sentence is left out only if it's outside brackets, and has a comma or "and" between its names. It may end with a full stop, an exclamation mark or nothing, or where a warning starts. One with "&", a footnote's mark or a word that the table makes an exception stays.
+- "Contains:" at the start of a line begins a sentence whatever the line before ends with, even a comma or a colon. If that sentence is left out, and no stop came before it, it divides the statement as a blank line would, so that the foods on either side don't run together.
 - A blank line divides a statement only where it would start a new line on that statement's own label. Only the last character before the division is looked at, so "salt.*" and "salt!" get a comma.
 - Signs with no word or number count as nothing left.
 
@@ -78,4 +86,4 @@ A dish's "Contains:" line and warnings
 - If two allergens' phrases tie as the longest for a word, both count.
 - Names that differ in more than capitals, as "egg" and "eggs" do, are two allergens.
 - After an abbreviation such as "etc." or "2 g.", a warning is in the middle of its sentence if it begins with a small letter.
-- Warnings that differ in an accent, a bracket or a footnote's mark are both printed.
+- Warnings that differ in an accent, a bracket or a footnote's mark are both printed. So are "May contain shell fish" and "May contain shellfish".
