@@ -9,8 +9,11 @@ import ./tokens { Gap }
 
 pub const comma: List<Judged> = matching.unmarked(",")
 
-// Its gap is the widest since the sentence before, where a warning counts as a blank line.
-data Sentence { gap: Gap, words: List<Judged> }
+data Sentence {
+  gap: Gap,          // the widest since the sentence before, where a warning counts as a blank line
+  interrupts: Bool,  // it's a "Contains:" line, and nothing else ends the sentence before
+  words: List<Judged>,
+}
 
 spec fn words_of(all: [Sentence]) -> [Judged] { all.flat_map(sentence => sentence.words) }
 
@@ -89,7 +92,8 @@ fn sentences_in(paragraph: Paragraph, follows_warning: Bool) -> List<Sentence> {
   claim if succeeds { words_of(result) == paragraph.words }
 
   var found = List<Sentence>(), start = 0
-  sizes = sections.sentence_sizes(paragraph.tokens())
+  run = paragraph.tokens()
+  sizes = sections.sentence_sizes(run)
   for at, size in sizes {
     invariant start == sizes[..at].sum()
       and 0 <= start <= paragraph.words.size
@@ -97,7 +101,8 @@ fn sentences_in(paragraph: Paragraph, follows_warning: Bool) -> List<Sentence> {
 
     words = paragraph.words[start..start + size]
     gap: Gap = if start == 0 and follows_warning { :blank_line } else { words[0].token.gap }
-    found.push(Sentence { gap, words })
+    interrupts = start > 0 and not sections.ends_sentence(run[..start], run[start..])
+    found.push(Sentence { gap, interrupts, words })
     start += size
   }
 
@@ -130,7 +135,11 @@ fn joined(all: [Sentence], listed: Table) -> List<Judged> {
     invariant essence(words) == essence(kept_words(all[..at], listed))
 
     if Int(sentence.gap) > Int(gap) { gap = sentence.gap }
-    if sentence.words.is_empty() or only_names_allergens(sentence.words, listed) { continue }
+    if sentence.words.is_empty() or only_names_allergens(sentence.words, listed) {
+      if sentence.interrupts { gap = :blank_line }  // or the foods around it would run together
+      continue
+    }
+
     add_sentence(edit words, sentence.words, gap)
     gap = :touching
   }

@@ -66,6 +66,38 @@ test "a sentence that says any more stays" {
   expect held("Pork. {sentence}.").replace("<b>", "").replace("</b>", "") == "Pork. {sentence}"
 }
 
+test "Contains and a colon begin a sentence at the start of a line" {
+  line_end = each("\n", "\r\n  ", ",\n", ",\n\n", ".\n")
+  opening =
+    each("Contains:", "CONTAINS :", "contains:", "**Contains:**", "Contains: soy\nContains:")
+  ending = each("", ".", "\nMay contain nuts.")
+  expect held("Pork, salt 2 g{line_end}{opening} MILK and eggs{ending}") == "Pork, salt 2 g"
+}
+
+test "any other Contains after a line with no stop stays, and gets no comma" {
+  text = each(
+    "Pork, salt\nContains: butter",
+    "Pork, salt\nContains: milk\nsugar, oil",
+    "Pork, salt,\n\nContains: 2% or less of milk",
+    "Pork, salt\nContains milk",
+    "Pork, salt\nContains:",
+    "Pork, salt Contains: milk",
+    "Pork, cure (oil, salt\nContains: milk. Sugar)",
+  )
+  expect held(text).replace("<b>", "").replace("</b>", "") == text.words().list().join(" ")
+}
+
+test "the foods around a Contains line that's left out stay apart" {
+  (ending, expected) = each(("", ","), (",", ","), (";", ";"), (".", "."), ("!", "!"))
+  expect held("Oil, cocoa{ending}\nContains: milk.{each("", " ", "\n")}Butter, salt")
+    == "Oil, cocoa{expected} <b>Butter</b>, salt"
+}
+
+test "a Contains line doesn't save a statement that goes for review by itself" {
+  expect held("Pork\nContains: milk") fails :unseparated_lines(_)
+  expect held("Pork, salt. May contain nuts\nContains: milk") fails :unclear_warning(_)
+}
+
 test "a blank line or a warning becomes a space, after a comma if there's no other sign" {
   (ending, expected) =
     each(("", ","), ("!", "!,"), (".*", ".*,"), (" (sea)", " (sea),"), (".", "."))

@@ -261,10 +261,14 @@ const dish_table = """
   """
 
 fn run_recipe(files: [(Str, Str)], arguments: Str, input: Str = "") -> CommandResult {
+  run_with_files(dish_table, files, "--goods goods {arguments}", input)
+}
+
+fn run_with_files(listed: Str, files: [(Str, Str)], arguments: Str, input: Str) -> CommandResult {
   var ran = CommandResult {}
   scenarios.run(main, autostart: false, files: files.map(x => (x.0, x.1.bytes)), () => {
-    scenarios.write_file("table.txt", dish_table)
-    ran = run_command("-a table.txt --goods goods {arguments}", input: input)
+    scenarios.write_file("table.txt", listed)
+    ran = run_command("-a table.txt {arguments}", input: input)
   })
 
   ran
@@ -486,10 +490,42 @@ table Scrap   | text: Str {
   pair        | "()"
   star        | "*"
   declaration | ". Contains egg. "
+  own_line    | "\nContains: egg"
   warning     | " May contain soy. "
 }
 
 test "even free from an allergen counts, as README.md says" with scenarios {
   expect run_recipe([("goods/ham", "Pork. Free from MILK.")], "", "1 Ham: ham")
     == CommandResult { stdout: "Ham (Pork. Free from <b>MILK</b>).\nContains: <b>milk</b>.\n" }
+}
+
+const salad_table = """
+  milk: butter, cheese, crème fraîche, whey
+  egg: mayonnaise
+  wheat:
+  Tree Nuts: almond
+  peanut: peanut butter
+  sesame: tahini
+  mustard:
+  except: cocoa butter
+  """
+
+fn run_at_salad_counter(files: [(Str, Str)], arguments: Str, input: Str = "") -> CommandResult {
+  run_with_files(salad_table, files, arguments, input)
+}
+
+test "a Contains line leaves a part's brackets, but not the statement's own label" with scenarios {
+  files = [("goods/hummus.txt", "Chickpeas, TAHINI, oil\nContains: SESAME and MUSTARD\n")]
+  (arguments, stdout) = each(
+    (
+      "--goods goods",
+      "Hummus (Chickpeas, <b>TAHINI</b>, oil), Carrot.\nContains: <b>sesame</b>, <b>mustard</b>.\n",
+    ),
+    (
+      "goods/hummus.txt",
+      "Chickpeas, <b>TAHINI</b>, oil Contains: <b>SESAME</b> and <b>MUSTARD</b>\n",
+    ),
+  )
+  expect run_at_salad_counter(files, "{arguments} -w 60", "60 Hummus: hummus.txt\n20 Carrot\n")
+    == CommandResult { stdout }
 }

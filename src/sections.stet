@@ -149,7 +149,7 @@ fn place(edit sections: List<Section>, role: Role, run: [Token], start: Int, end
   if start < end { sections.push(Section { role, tokens: run[start..end] }) }
 }
 
-// The size of each sentence in a section.
+// The size of each sentence in a section of a part's statement.
 pub fn sentence_sizes(run: [Token]) -> List<Int> {
   claim if succeeds {
     result.sum() == run.size and every size in result { size > 0 }
@@ -158,13 +158,19 @@ pub fn sentence_sizes(run: [Token]) -> List<Int> {
   depths = brackets.depths(run)
   var sizes = List<Int>(), start = 0
   for end in 1..run.size + 1 {
-    if end == run.size or (depths[end] == 0 and ends_sentence(run[..end], run[end..])) {
+    if end < run.size and depths[end] > 0 { continue }
+    if end == run.size or ends_sentence(run[..end], run[end..]) or is_contains_line(run[end..]) {
       sizes.push(end - start)
       start = end
     }
   }
 
   sizes
+}
+
+fn is_contains_line(rest: [Token]) -> Bool {
+  [word, colon, ..] = rest else return false
+  word.gap is :line_break | :blank_line and word.key == "contains" and colon.key == ":"
 }
 
 // Whether a warning still makes sense away from the section before it. That isn't so of the one in
@@ -182,7 +188,7 @@ pub fn stands_alone(before: [Token], warning: [Token]) -> Bool {
   ends_sentence(before, warning)
 }
 
-fn ends_sentence(before: [Token], after: [Token]) -> Bool {
+pub fn ends_sentence(before: [Token], after: [Token]) -> Bool {
   require before.size > 0, after.size > 0
 
   // Only a stop or a blank line ends a sentence.
