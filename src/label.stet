@@ -1,4 +1,5 @@
-// Fits a statement onto a label, and writes it with its emphasis marks.
+// Fits a statement onto a label, and writes it with its allergens emphasized.
+import ./capitals
 import ./matching { Judged }
 import ./review { Review }
 import ./statement { Paragraph }
@@ -7,8 +8,11 @@ import ./wrap { Line }
 
 pub type Count = Int where it >= 1, "must be at least 1"
 
+// How a label emphasizes its allergens.
+pub type Style = marks | capitals
+
 // A label with no limit on its lines is cut from continuous paper.
-pub data Room { width: Count, lines: Count? }
+pub data Room { width: Count, lines: Count?, style: Style = :marks }
 
 pub spec fn tokens_on(blocks: [List<Line>]) -> [Token] {
   blocks.flat_map(lines => lines.flat_map(line => line).map(word => word.token))
@@ -32,10 +36,17 @@ pub fn lay_out(paragraphs: [Paragraph], room: Room) -> List<List<Line>> {
 
   claim if succeeds and room.lines is some(most) { result.sum(lines => lines.size) <= most }
 
-  blocks = paragraphs.map(paragraph => wrap.into_lines(paragraph.words, room.width))
+  blocks = paragraphs.map(paragraph => lines_of(paragraph.words, room))
   needed = blocks.sum(lines => lines.size)
   if room.lines is some(most) and needed > most { fail Review.too_long(needed, most) }
   blocks
+}
+
+fn lines_of(words: [Judged], room: Room) -> List<Line> {
+  match room.style {
+    :marks => wrap.into_lines(words, room.width)
+    :capitals => wrap.into_lines(capitals.emphasize(words), room.width)
+  }
 }
 
 pub spec fn printed(blocks: [List<Line>]) -> [u8] { blocks.flat_map(lines => printed_lines(lines)) }
@@ -71,7 +82,7 @@ pub fn text(paragraphs: [Paragraph], room: Room) -> Text {
     for at, line in lines {
       invariant written.bytes == printed(blocks[..done]) + printed_lines(lines[..at])
 
-      written.add("{marked(line)}\n")
+      written.add("{marked(line, room.style)}\n")
     }
   }
 
@@ -88,7 +99,7 @@ proof fn ends_with_line_break(blocks: [List<Line>]) {
 }
 
 // Marks are closed on the line that opened them, since a scale may print each line by itself.
-fn marked(line: Line) -> Text {
+fn marked(line: Line, style: Style) -> Text {
   claim result.bytes == printed_words(line, line.size)
 
   var written = "", is_open = false
@@ -96,10 +107,10 @@ fn marked(line: Line) -> Text {
     invariant is_open == (is_allergen_at(line, at - 1) and is_allergen_at(line, at))
 
     if at > 0 and word.token.gap is not :touching { written.add(" ") }
-    if word.is_allergen() and not is_open { written.add("<b>") }
+    if style is :marks and word.is_allergen() and not is_open { written.add("<b>") }
     written.add(word.token.text)
     is_open = word.is_allergen() and at + 1 < line.size and line[at + 1].is_allergen()
-    if word.is_allergen() and not is_open { written.add("</b>") }
+    if style is :marks and word.is_allergen() and not is_open { written.add("</b>") }
   }
 
   written

@@ -17,11 +17,12 @@ claim never uses Stdout except [print_label, print_dish, print_heading, cli.read
 
 // Marks the allergens in a supplier's ingredient statement, and wraps it for a scale's label.
 data Options {
-  files: List<cli.File>,    // one statement in each, or else standard input
-  allergens: cli.File,      // the store's table of phrases and exceptions
+  files: List<cli.File>,  // one statement in each, or else standard input
+  allergens: cli.File,  // the store's table of phrases and exceptions
   width: label.Count = 40,  // how many columns the label has
-  lines: label.Count?,      // how many lines the label holds
-  goods: cli.File?,         // read recipes instead, whose parts' statements are in this folder
+  lines: label.Count?,  // how many lines the label holds
+  goods: cli.File?,  // read recipes instead, whose parts' statements are in this folder
+  capitals: Bool,  // emphasize allergens by capitals and not marks, for a scale that has no bold
 }
 
 Options is cli.Cli {
@@ -256,7 +257,8 @@ fn main() -> u8 {
 
   options = cli.read<Options>("deli-label") catch e { return cli.report(e) }
   listed = read_table(options.allergens) else return Outcome.failed.exit_code
-  room = Room { width: options.width, lines: options.lines }
+  style: label.Style = if options.capitals { :capitals } else { :marks }
+  room = Room { width: options.width, lines: options.lines, style }
   if options.files.is_empty() { return process(none, options.goods, listed, room).exit_code }
 
   var worst = Outcome.ready

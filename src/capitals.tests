@@ -1,0 +1,42 @@
+import ./label { Count, Room }
+import ./samples { table_text }
+import ./statement
+import ./allergens
+
+fn label_for(text: Str, width: Count = 80, lines: Count? = none) -> Text {
+  listed = allergens.parse("{table_text}\nmilk: crème fraîche\nwheat: grieß\nfish:")
+  label.text(statement.parse(text, listed), Room { width, lines, style: :capitals }).trim()
+}
+
+test "an allergen is printed in capitals, with its accents" {
+  (written, expected) = each(
+    ("Crème fraîche", "CRÈME FRAÎCHE"),
+    ("cre\u{300}me frai\u{302}che", "CRE\u{300}ME FRAI\u{302}CHE"),
+    ("goat’s cheese", "GOAT’S CHEESE"),
+    ("peanut-butter", "PEANUT-BUTTER"),
+    ("e220", "E220"),
+    ("\u{fb01}sh", "FISH"),
+    ("𝐌𝐢𝐥𝐤", "MILK"),
+    ("milĸ", "MILK"),
+  )
+  expect label_for("Salt, {written}. May contain {written}.")
+    == "Salt, {expected}.\nMay contain {expected}."
+}
+
+test "every letter that can spell an English allergen has a capital" {
+  for code in 0..0x20000 {
+    c = Char.of(u32(code)) else continue
+    if not unicode.is_lower(c) { continue }
+    [token] = tokens.of_text("{c}") else continue
+    if token.key.is_ascii() {
+      expect not in_capitals(token.text).chars.any(x => unicode.is_lower(x))
+    }
+  }
+}
+
+test "a word is measured in its capitals" {
+  expect label_for("Oil, grieß", 11) == "Oil, GRIESS"
+  expect label_for("Oil, grieß", 10) == "Oil,\nGRIESS"
+  expect label_for("Oil, grieß", 10, 1) fails :too_long(2, 1)
+  expect label_for("Oil, grieß", 5) fails :too_wide(_, 5, "GRIESS")
+}
