@@ -34,6 +34,23 @@ test "every letter that can spell an English allergen has a capital" {
   }
 }
 
+test "a supplier's capitals come off a word that's no allergen" {
+  (written, expected) = each(
+    ("Cocoa BUTTER, BUTTER", "Cocoa butter, BUTTER"),
+    ("INGREDIENTS: PORK, MILK. MAY CONTAIN NUTS.", "ingredients: pork, MILK.\nmay contain NUTS."),
+    ("ALMOND PURÉE, cocoNUT, EDTA", "ALMOND purée, coconut, edta"),
+    ("BAKER’S YEAST, GOAT'S CHEESE", "baker’s yeast, GOAT'S CHEESE"),
+    ("VITAMINS A, B12 AND 'D', E330", "vitamins A, B12 and 'D', E330"),
+    ("𝐒𝐀𝐋𝐓", "salt"),
+  )
+  expect label_for(written) == expected
+}
+
+test "any other word keeps its spelling" {
+  text = "Potatoes, McIntosh apples, Piment d'Espelette, O'Brien's salt, E150d, 2 µg"
+  expect label_for(each("{text}", "<b>{text}</b>")) == text
+}
+
 test "a word is measured in its capitals" {
   expect label_for("Oil, grieß", 11) == "Oil, GRIESS"
   expect label_for("Oil, grieß", 10) == "Oil,\nGRIESS"

@@ -215,7 +215,7 @@ fn is_word_ending(token: Token) -> Bool {
 }
 
 // This is true of "MILK" and "butterMILK", but not of "Milk" or "McIntosh".
-fn has_capitals_in_a_row(text: Str) -> Bool {
+pub fn has_capitals_in_a_row(text: Str) -> Bool {
   var follows_capital = false
   for c in unicode.nfc(text).chars {
     if follows_capital and unicode.is_upper(c) { return true }

@@ -555,6 +555,20 @@ test "with --capitals, a report quotes the supplier's spelling" with scenarios {
   }
 }
 
+test "with --capitals, only allergens are in capitals, whoever wrote the word" with scenarios {
+  files = [("goods/bar", "Sugar, COCOA BUTTER, whey. MAY CONTAIN EGG.")]
+  expect run_at_salad_counter(files, "--capitals --goods goods -w 80", "2 Bar: bar\n1 HAM")
+    == CommandResult {
+      exit_code: 1,
+      stdout: "Bar (Sugar, cocoa butter, WHEY), ham.\nContains: MILK.\nmay contain EGG.\n",
+      stderr: """
+        goods/bar:1:8: "COCOA BUTTER" is emphasized by the supplier, but is an exception in the table
+        goods/bar:1:22: "whey" is not emphasized by the supplier, but is milk in the table
+
+        """,
+    }
+}
+
 test "--capitals covers a dish's names, Contains line and warnings" with scenarios {
   files = [
     ("goods/ham.txt", "Pork, salt.\n"),
