@@ -2,6 +2,7 @@ import ./label { Count, Room }
 import ./samples { table_text }
 import ./statement
 import ./allergens
+import ./dish
 
 fn label_for(text: Str, width: Count = 80, lines: Count? = none) -> Text {
   listed = allergens.parse("{table_text}\nmilk: crème fraîche\nwheat: grieß\nfish:")
@@ -57,3 +58,20 @@ test "a word is measured in its capitals" {
   expect label_for("Oil, grieß", 10, 1) fails :too_long(2, 1)
   expect label_for("Oil, grieß", 5) fails :too_wide(_, 5, "GRIESS")
 }
+
+test "the pieces of a mark never join up, whatever is taken out between them" {
+  mark = each("<b>", "</b>", "<B>")
+  between = each("", "<i>", "**", "_", "\u{200b}", "\n", "\nContains: milk.", "\nMay contain egg.")
+  listed = allergens.parse(table_text)
+  room = Room { width: 80, lines: none, style: :capitals }
+  for at in 1..mark.size {
+    text = "Oil, salt {mark[..at]}{between}{mark[at..]}{between} egg"
+    paragraphs = statement.parse(text, listed) catch _ { continue }
+    expect not has_mark(label.text(paragraphs, room))
+    goods = dish.Goods(paragraphs, listed) catch :attached_warning(_) { continue }
+    part = dish.Part { grams: 1, name: dish.parse_name("Dip", listed), goods }
+    expect not has_mark(label.text(dish.wording([part], listed), room))
+  }
+}
+
+fn has_mark(text: Str) -> Bool { text.contains("<b>") or text.contains("</b>") }

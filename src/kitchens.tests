@@ -21,6 +21,7 @@ pub table Sentence | written: Str                        | expected: Str        
   paste            | "Figs, PEANUT BUTTER."              | "Figs, ~PEANUT~ ~BUTTER~."          | "peanut"       | 0
   cream            | "Contains **cream**."               | "Contains ~cream~."                 | "milk"         | 0
   eggs             | "Contains: eggs, and SOY."          | ""                                  | "egg soy"      | 1
+  rice             | "Rice, oil\ncontains: EGG"          | "Rice, oil"                         | "egg"          | 0
   wheat            | "Contains WHEAT"                    | ""                                  | "wheat"        | 0
 }
 
@@ -92,7 +93,7 @@ pub fn reports(items: [Item]) -> Int {
 }
 
 // Returns none if the recipe goes for review.
-pub fn label(items: [Item], width: Int) -> Text? {
+pub fn label(items: [Item], width: Int, has_bold: Bool) -> Text? {
   var parts = List<Text>(), found = Set<Text>(), warnings = Map<Int, Text>()
   for grams in reverse 8..=11 {
     for item in items.filter(item => item.grams == grams) {
@@ -112,5 +113,5 @@ pub fn label(items: [Item], width: Int) -> Text? {
   var paragraphs: List<Text> = ["{parts.join(", ")}."]
   names = allergens_in_order.filter(name => found.has(name)).map(name => "~{name}~")
   if not names.is_empty() { paragraphs.push("Contains: {names.join(", ")}.") }
-  Draft { paragraphs: paragraphs + warnings.values() }.label(width)
+  Draft { paragraphs: paragraphs + warnings.values() }.label(width, has_bold)
 }

@@ -118,11 +118,13 @@ test "a drawn statement gets exactly its label, and a report for each disagreeme
 ) with scenarios {
   draft = suppliers.draft_of(parts)
   with_tool(() => {
-    ran = run_command("-a table -w {width}", input: draft.statement)
-    expected = draft.label(width)
-    expect ran.stdout == (expected else "")
-    expect ran.stderr.count("by the supplier") == draft.misemphasized
-    expect ran.exit_code == if expected is none { 3 } else { min(draft.misemphasized, 1) }
+    for option in ["", "--capitals"] {
+      ran = run_command("-a table -w {width} {option}", input: draft.statement)
+      expected = draft.label(width, has_bold: option == "")
+      expect ran.stdout == (expected else "")
+      expect ran.stderr.count("by the supplier") == draft.misemphasized
+      expect ran.exit_code == if expected is none { 3 } else { min(draft.misemphasized, 1) }
+    }
   })
 }
 
@@ -458,12 +460,14 @@ test "a drawn recipe gets exactly its label, and a report for each disagreement"
 ) with scenarios {
   with_tool(() => {
     for at, item in items { scenarios.write_file("{at}.txt", item.statement()) }
-    ran = run_command("-a table --goods . -w {width}", input: kitchens.recipe(items))
-    expected = kitchens.label(items, width)
-    reports = kitchens.reports(items)
-    expect ran.stdout == (expected else "")
-    expect ran.stderr.count("by the supplier") == reports
-    expect ran.exit_code == if expected is none { 3 } else { min(reports, 1) }
+    for option in ["", "--capitals"] {
+      ran = run_command("-a table --goods . -w {width} {option}", input: kitchens.recipe(items))
+      expected = kitchens.label(items, width, has_bold: option == "")
+      reports = kitchens.reports(items)
+      expect ran.stdout == (expected else "")
+      expect ran.stderr.count("by the supplier") == reports
+      expect ran.exit_code == if expected is none { 3 } else { min(reports, 1) }
+    }
   })
 }
 

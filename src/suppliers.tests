@@ -107,7 +107,7 @@ fn Draft.add_as(edit self, written: Str, expected: Str) {
 
 // Wraps at spaces, since these statements have nowhere else to break. Returns none if a word is too
 // wide.
-pub fn Draft.label(self, width: Int) -> Text? {
+pub fn Draft.label(self, width: Int, has_bold: Bool) -> Text? {
   var label = ""
   for paragraph in @paragraphs {
     var used = 0
@@ -129,8 +129,23 @@ pub fn Draft.label(self, width: Int) -> Text? {
 
   var marked = ""
   for at, piece in label.replace("~ ~", " ").split('~').list() {
-    marked.add(if at % 2 == 1 { "<b>{piece}</b>" } else { "{piece}" })
+    if has_bold {
+      marked.add(if at % 2 == 1 { "<b>{piece}</b>" } else { "{piece}" })
+    } else {
+      marked.add(if at % 2 == 1 { piece.upper_ascii() } else { unemphasized(piece) })
+    }
   }
 
   marked
+}
+
+// These statements have no word that's only partly in capitals, apart from its first letter.
+fn unemphasized(text: Str) -> Text {
+  var plain = ""
+  for at, byte in text.bytes {
+    is_by_capital = text.get(at - 1) is some('A'..='Z') or text.get(at + 1) is some('A'..='Z')
+    plain.push(if is_by_capital { byte.lower_ascii() } else { byte })
+  }
+
+  plain
 }

@@ -19,6 +19,7 @@ awk 'BEGIN { for (i = 0; i < 20000; i++) print "additive: E" i }' >> table
 { repeat 25000 'chocolate 5% (cocoa butter, MILK), salt, '; echo 'oil. May contain MILK.'; } > long
 expect_whole long 32
 [ "$(grep -o '<b>' label | wc -l)" -eq 25001 ]
+"$PROGRAM" -a table -w 32 --capitals long | cmp - plain
 
 { repeat 100000 'mix ('; printf MILK; repeat 100000 ')'; } > deep
 expect_whole deep 200000
@@ -52,3 +53,9 @@ code=0
 [ "$(grep -o 'Part (Oil)' label | wc -l)" -eq 5000 ]
 grep -qF 'Declared (Salt)' label
 [ "$(sed -n 2p label)" = 'Contains: <b>milk</b>, <b>additive</b>.' ]
+
+code=0
+"$PROGRAM" -a table --goods goods -w 10000000 --capitals recipe > capitals 2> same_reports || code=$?
+[ "$code" -eq 1 ]
+cmp reports same_reports
+sed 's/<b>//g; s/<\/b>//g; 2s/milk, additive/MILK, ADDITIVE/' label | cmp - capitals
