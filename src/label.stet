@@ -18,15 +18,26 @@ pub spec fn tokens_on(blocks: [List<Line>]) -> [Token] {
   blocks.flat_map(lines => lines.flat_map(line => line).map(word => word.token))
 }
 
+spec fn is_styled_as(words: [Judged], shown: [Judged], style: Style) -> Bool {
+  if style is :marks { shown == words } else { capitals.are_shown_as(words, shown) }
+}
+
 // Returns the lines of each paragraph.
 pub fn lay_out(paragraphs: [Paragraph], room: Room) -> List<List<Line>> {
   // Each paragraph has lines of its own, which hold all of its words, in order.
   claim if succeeds {
-    result.size == paragraphs.size
-      and every at, lines in result { lines.flat_map(line => line) == paragraphs[at].words }
+    result.size == paragraphs.size and every at, lines in result {
+      is_styled_as(paragraphs[at].words, lines.flat_map(line => line), room.style)
+    }
   }
 
-  claim if succeeds { tokens_on(result) == statement.tokens_of(paragraphs) }
+  claim if succeeds and room.style is :marks {
+    tokens_on(result) == statement.tokens_of(paragraphs)
+  }
+
+  claim if succeeds {
+    tokens_on(result).size == statement.tokens_of(paragraphs).size
+  }
 
   claim if succeeds {
     every lines in result {
@@ -43,25 +54,41 @@ pub fn lay_out(paragraphs: [Paragraph], room: Room) -> List<List<Line>> {
 }
 
 fn lines_of(words: [Judged], room: Room) -> List<Line> {
+  claim if succeeds {
+    is_styled_as(words, result.flat_map(line => line), room.style)
+  }
+
+  claim if succeeds {
+    every line in result { wrap.width_of(line) <= room.width }
+  }
+
   match room.style {
     :marks => wrap.into_lines(words, room.width)
     :capitals => wrap.into_lines(capitals.emphasize(words), room.width)
   }
 }
 
-pub spec fn printed(blocks: [List<Line>]) -> [u8] { blocks.flat_map(lines => printed_lines(lines)) }
-
-spec fn printed_lines(lines: [Line]) -> [u8] {
-  lines.flat_map(line => printed_words(line, line.size) + "\n")
+pub spec fn printed(blocks: [List<Line>], style: Style) -> [u8] {
+  blocks.flat_map(lines => printed_lines(lines, style))
 }
 
-// Each word is as it was written. One pair of marks is around each run of allergens, and no other.
-spec fn printed_words(line: [Judged], count: Int) -> [u8] {
+spec fn printed_lines(lines: [Line], style: Style) -> [u8] {
+  lines.flat_map(line => printed_words(line, line.size, style) + "\n")
+}
+
+// Each word is as it was laid out. If the style has marks, one pair is around each run of
+// allergens. There are no others.
+spec fn printed_words(line: [Judged], count: Int, style: Style) -> [u8] {
   word = line.get(count - 1) else return []
   space = if count > 1 and word.token.gap is not :touching { " " } else { "" }
-  open = if word.is_allergen() and not is_allergen_at(line, count - 2) { "<b>" } else { "" }
-  close = if word.is_allergen() and not is_allergen_at(line, count) { "</b>" } else { "" }
-  printed_words(line, count - 1) + space.bytes + open.bytes + word.token.text.bytes + close.bytes
+  is_marked = style is :marks and word.is_allergen()
+  open = if is_marked and not is_allergen_at(line, count - 2) { "<b>" } else { "" }
+  close = if is_marked and not is_allergen_at(line, count) { "</b>" } else { "" }
+  printed_words(line, count - 1, style)
+    + space.bytes
+    + open.bytes
+    + word.token.text.bytes
+    + close.bytes
 }
 
 spec fn is_allergen_at(line: [Judged], at: Int) -> Bool {
@@ -69,18 +96,22 @@ spec fn is_allergen_at(line: [Judged], at: Int) -> Bool {
 }
 
 pub fn text(paragraphs: [Paragraph], room: Room) -> Text {
-  claim if succeeds { result.bytes == printed(lay_out(paragraphs, room)) }
+  claim if succeeds {
+    result.bytes == printed(lay_out(paragraphs, room), room.style)
+  }
+
   claim if succeeds and statement.tokens_of(paragraphs).size > 0 { result.bytes.last() == '\n' }
   claim if fails { not (lay_out(paragraphs, room) succeeds) }
 
   var written = ""
   blocks = lay_out(paragraphs, room)
-  proof ends_with_line_break(blocks)
+  proof ends_with_line_break(blocks, room.style)
   for done, lines in blocks {
-    invariant written.bytes == printed(blocks[..done])
+    invariant written.bytes == printed(blocks[..done], room.style)
 
     for at, line in lines {
-      invariant written.bytes == printed(blocks[..done]) + printed_lines(lines[..at])
+      invariant written.bytes
+        == printed(blocks[..done], room.style) + printed_lines(lines[..at], room.style)
 
       written.add("{marked(line, room.style)}\n")
     }
@@ -89,18 +120,18 @@ pub fn text(paragraphs: [Paragraph], room: Room) -> Text {
   written
 }
 
-proof fn ends_with_line_break(blocks: [List<Line>]) {
-  claim if tokens_on(blocks).size > 0 { printed(blocks).last() == '\n' }
+proof fn ends_with_line_break(blocks: [List<Line>], style: Style) {
+  claim if tokens_on(blocks).size > 0 { printed(blocks, style).last() == '\n' }
 
   if blocks.last() is some(lines) {
-    ends_with_line_break(blocks[..blocks.size - 1])
-    prove lines.size == 0 or printed_lines(lines).last() == '\n'
+    ends_with_line_break(blocks[..blocks.size - 1], style)
+    prove lines.size == 0 or printed_lines(lines, style).last() == '\n'
   }
 }
 
 // Marks are closed on the line that opened them, since a scale may print each line by itself.
 fn marked(line: Line, style: Style) -> Text {
-  claim result.bytes == printed_words(line, line.size)
+  claim result.bytes == printed_words(line, line.size, style)
 
   var written = "", is_open = false
   for at, word in line {

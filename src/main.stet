@@ -89,13 +89,19 @@ fn print_label(name: Str, bytes: [u8], listed: Table, room: Room) -> Outcome {
   // A statement that goes for review gets no label, not even a part of one.
   claim if fails { Console.print never called }
 
-  // What's printed is just the lines that were laid out, and they spell out the statement.
+  // What's printed is just the lines that were laid out, and they spell out the statement. With
+  // capitals, lay_out's claims say how those words change case.
   claim if succeeds {
     bytes.utf8() is some(text)
       and brackets.is_balanced_text(text)
       and label.lay_out(statement.parse(bytes, listed), room) returns blocks
-      and io.printed() == label.printed(blocks)
-      and statement.spell_out(label.tokens_on(blocks), source.characters(text))
+      and io.printed() == label.printed(blocks, room.style)
+      and statement.spell_out(
+        statement.tokens_of(statement.parse(bytes, listed)),
+        source.characters(text),
+      )
+      and (room.style is :capitals
+        or statement.spell_out(label.tokens_on(blocks), source.characters(text)))
   }
 
   // Each disagreement is reported, and a label that has one is never called ready.
@@ -233,7 +239,7 @@ fn print_dish(parts: [dish.Part], listed: Table, room: Room) {
   claim if fails { Console.print never called }
   claim if succeeds {
     label.lay_out(dish.wording(parts, listed), room) returns blocks
-      and io.printed() == label.printed(blocks)
+      and io.printed() == label.printed(blocks, room.style)
   }
 
   Console.print(label.text(dish.wording(parts, listed), room).trim_suffix("\n"))
