@@ -1,6 +1,6 @@
 # deli-label
 
-Turns a supplier's ingredient statement into text for a deli scale's label. It marks the allergens in the store's own table, wraps the wording, and reports wherever the supplier's emphasis disagrees with the table. It can also make one label for a dish from several suppliers' statements.
+Turns a supplier's ingredient statement into text for a deli scale's label. It marks the allergens in the store's own table, wraps the wording, and reports wherever the supplier's emphasis disagrees with the table. It can also make one label for a dish from several suppliers' statements, and use capitals for a scale that has no bold.
 
 Build it with `stet build`, which writes tmp/main. Then:
 
@@ -61,13 +61,26 @@ Each line is a part: its weight in whole grams, its name, and optionally a colon
     Contains: <b>milk</b>, <b>wheat</b>.
     May contain <b>SESAME</b>.
 
-- **The parts** go heaviest first, with ties in the recipe's order. A part's brackets hold all of its statement but the warnings, a leading "Ingredients:", a final full stop or comma, and any sentence that's just "Contains" and allergens' names from the table. So "Contains: MILK and EGGS." goes, but "Contains WHEY." stays. Where a blank line or a warning divided the statement, a comma is added, unless there's a full stop, comma, semicolon or colon already.
+- **The parts** go heaviest first, with ties in the recipe's order. A part's brackets hold all of its statement but the warnings, a leading "Ingredients:", a final full stop or comma, and any sentence that's just "Contains" and allergens' names from the table. So "Contains: MILK and EGGS." goes, but "Contains WHEY." stays. Outside brackets, "Contains:" at the start of a line begins a sentence, even if the line before has no stop. Where a blank line or a warning divided the statement, or a sentence went from after a line with no stop, a comma is added, unless there's a full stop, comma, semicolon or colon already.
 - **"Contains:"** names each allergen that's in a part's name, or in its statement outside the warnings. They're in the table's order, and spelled as in their first rows. With no allergens, there's no such line.
 - **The warnings** follow word for word, in the order of the parts. Only the first is printed of those that differ just in capitals, emphasis, spacing or a final full stop.
 
 `--width` and `--lines` apply to the whole label. Disagreements are reported as for each statement alone. A part's name is read like a statement and marked, but never reported.
 
 A recipe goes for review if any of its statements or names would, if a name has a warning, or if nothing is left for a part's brackets. It also does if a warning begins in the middle of both a sentence and a line, as in "Rind not suitable for consumption.", unless it has brackets of its own. A bad line, a file that's unreadable or outside the folder, or a recipe with no parts gives exit code 2. One run tells you of every such line and file.
+
+## Capitals
+
+For a scale that has no bold, `--capitals` prints no marks, and puts each allergen in capitals, with its accents.
+
+    $ echo 'Potatoes, <b>crème fraîche</b>, salt. May contain **mustard**.' |
+        tmp/main --allergens sample/allergens.txt --capitals
+    Potatoes, CRÈME FRAÎCHE, salt.
+    May contain MUSTARD.
+
+Only allergens are emphasized, so any other word that has two capitals in a row is printed in small letters. "Cocoa BUTTER" becomes "Cocoa butter", and "EDTA" becomes "edta". "Potatoes" and "vitamin A" stay as they are.
+
+It works for a statement, for a batch and with `--goods`, where it also covers the parts' names, the "Contains:" line and the warnings. A batch's headings don't change, and disagreements still quote the supplier's spelling.
 
 ## Limits
 
@@ -77,14 +90,15 @@ Each of these can give a wrong label with exit code 0, so read a new label befor
 - **An exception reaches across a line break,** since suppliers wrap their text. If "Sugar, cocoa" and "butter, salt." are two lines that lack a comma between them, they're read as cocoa butter, and the butter isn't marked.
 - **A warning needn't end with a full stop,** so it can end in the wrong place. If the line "May contain NUTS," is followed by "sugar, water.", those ingredients are printed as part of the warning. If "May contain NUTS" is followed by a blank line and "EGG", the egg is printed as an ingredient.
 - **A dish's "Contains:" line counts every mention outside a warning.** Even "Free from nuts" puts nuts on it, and so does a warning in wording that the program doesn't know.
+- **Capitals can't make every allergen stand out.** With `--capitals`, an allergen such as "E220" looks no different from "E330", and one in a script that has no capitals is printed as it was written.
 
 ## What's proved
 
 These hold for every statement and every table, from the statement's bytes to the text that's printed. The numbers are those of the rules in NOTES.md, and each rule says where its proof stops.
 
-1. **The wording is kept.** The label has the statement's characters in their order, and adds only its own marks and line breaks. That leaves out white space, invisible characters, emphasis tags, asterisks and underscores. Words with white space between them stay apart. If no asterisk or underscore comes just before a letter, a digit, or an opening bracket or quote, they're all kept too. Otherwise, telling a footnote's from the supplier's emphasis is only tested.
+1. **The wording is kept.** The label has the statement's characters in their order, and adds only its own marks and line breaks. With `--capitals`, words also change case, as in rule 11. That leaves out white space, invisible characters, emphasis tags, asterisks and underscores. Words with white space between them stay apart. If no asterisk or underscore comes just before a letter, a digit, or an opening bracket or quote, they're all kept too. Otherwise, telling a footnote's from the supplier's emphasis is only tested.
 2. **The label fits.** No line's words and spaces take more columns than the label has, counted as a terminal would, and there are no more lines than it holds. Where a line may break, and taking the fewest lines, are only tested.
-3. **The longest phrase decides.** Of the table's phrases that cover a word, within its list of ingredients or its warning, none is overlooked, and an exception hides an allergen only if it's longer. The label's marks are around just the words that this makes allergens. Reading the table, adding its plurals and singulars, finding where a word ends, and ignoring capitals and accents are only tested.
+3. **The longest phrase decides.** Of the table's phrases that cover a word, within its list of ingredients or its warning, none is overlooked, and an exception hides an allergen only if it's longer. Without `--capitals`, the label's marks are around just the words that this makes allergens. Reading the table, adding its plurals and singulars, finding where a word ends, and ignoring capitals and accents are only tested.
 4. **Warnings have their own lines.** No wording that's recognized as a warning, or as a hint of one, starts on a line of ingredients. That includes a sentence that begins "may have" or the like, unless it follows an abbreviation, a stop inside brackets or a line with no stop, where finding it is only tested. A warning's lines hold just that wording, any lead-in and the rest of its sentence. Which wordings, hints and lead-ins are recognized is only tested. So is most of where a sentence ends, and sending a warning with unclear bounds for review.
 5. **Unbalanced brackets get no label.** A label is printed only if the brackets in the statement as it was written balance, and no part of one is printed for a statement that goes for review. Which characters open and close each shape of bracket is only tested.
 6. **Disagreements are reported.** Every word whose emphasis disagrees with the table is quoted in a report that says how, apart from the words that NOTES.md leaves out, and each report points at such a word. When a label is printed, so is a line for each report, and the exit code is 0 only if there were none. What counts as the supplier's emphasis, which words can't name a food, and the text of those lines are only tested.
@@ -95,8 +109,12 @@ For a dish, each statement is read by the same code, and the whole label is wrap
 9. **Every part is there, whole.** The label begins with each part once, heaviest first and with ties in order, as its name and then its own brackets. Those hold the statement's words outside its warnings, in order and with the same marks, apart from spaces, commas and full stops. All that can be missing is a leading "Ingredients:", and sentences that have only "Contains", allergens, "and" and punctuation. Where a sentence ends, which of those go, and where commas are added are only tested. That the brackets within a part balance is checked on every run.
 10. **Every warning is there, on lines of its own.** After the parts and "Contains:" come just the parts' warnings, word for word, and each is either printed or counts as the same as one that is. Which count as the same, their order, and refusing one that can't be moved are only tested.
 
+With `--capitals`, those rules hold of the wording before its case is changed, and rule 2 holds of it afterward.
+
+11. **Allergens are in capitals, and no marks are added.** Every word keeps its place. Each allergen is put in capitals, each other word with two capitals in a row is put in small letters, and the rest are either kept or put in small letters. Which of the rest are kept, spotting two capitals in a row, and changing the case of a word that isn't plain ASCII are only tested. So is that the supplier's own wording can't join up into a `<b>` or `</b>`.
+
 ## What else is only tested
 
-The proofs don't say that a sound statement gets a label. A test draws statements with nested brackets, footnotes, suppliers' marks and warnings, and compares the command's label, exit code and number of reports with a model's. Rule 7, that an allergen is found in the singular and in the plural, is tested on drawn tables against a model. Refusing a word that a hyphen splits, or a list with no commas, is only tested. Reading the options, the files and a recipe's lines, keeping to the goods folder, and going through a batch, are too. Another test draws recipes, and compares their labels, exit codes and numbers of reports with a model's.
+The proofs don't say that a sound statement gets a label. A test draws statements with nested brackets, footnotes, suppliers' marks and warnings, and compares the command's label, exit code and number of reports with a model's. Rule 7, that an allergen is found in the singular and in the plural, is tested on drawn tables against a model. Refusing a word that a hyphen splits, or a list with no commas, is only tested. Reading the options, the files and a recipe's lines, keeping to the goods folder, and going through a batch, are too. Another test draws recipes, and compares their labels, exit codes and numbers of reports with a model's. Drawn statements and recipes are both tried with and without `--capitals`.
 
 Indexes, arithmetic and a few helpers' `require` lines are checked at run time, and the proofs don't cover a run that one of those stops.
