@@ -94,24 +94,36 @@ Each of these can give a wrong label with exit code 0, so read a new label befor
 
 ## What's proved
 
-These hold for every statement and every table, from the statement's bytes to the text that's printed. The numbers are those of the rules in NOTES.md, and each rule says where its proof stops.
+The numbers are those of the rules in NOTES.md. Each rule says what's proved, and then what's only tested. REVIEWS.md has the known bugs.
 
-1. **The wording is kept.** The label has the statement's characters in their order, and adds only its own marks and line breaks. With `--capitals`, words also change case, as in rule 11. That leaves out white space, invisible characters, emphasis tags, asterisks and underscores. Words with white space between them stay apart. If no asterisk or underscore comes just before a letter, a digit, or an opening bracket or quote, they're all kept too. Otherwise, telling a footnote's from the supplier's emphasis is only tested.
+Several rules share one gap: **where a sentence or a warning ends is mostly only tested.** They hold of a statement as the program divided it. If it takes an ingredient for part of a warning, that ingredient is printed with the warning, and is left out of a dish's brackets and "Contains:" line. If it ends a warning early, the rest counts as ingredients.
+
+### A statement
+
+These hold for every statement and every table, from the statement's bytes to the text that's printed.
+
+1. **The wording is kept.** Apart from white space, invisible characters, emphasis tags, asterisks and underscores, the label has all of the statement's characters, in order. It adds only its own marks and line breaks, and words with white space between them stay apart. Asterisks and underscores are all kept too, if none comes just before a letter, a digit, or an opening bracket or quote. Otherwise, telling a footnote's mark from the supplier's emphasis is only tested.
 2. **The label fits.** No line's words and spaces take more columns than the label has, counted as a terminal would, and there are no more lines than it holds. Where a line may break, and taking the fewest lines, are only tested.
-3. **The longest phrase decides.** Of the table's phrases that cover a word, within its list of ingredients or its warning, none is overlooked, and an exception hides an allergen only if it's longer. Without `--capitals`, the label's marks are around just the words that this makes allergens. Reading the table, adding its plurals and singulars, finding where a word ends, and ignoring capitals and accents are only tested.
-4. **Warnings have their own lines.** No wording that's recognized as a warning, or as a hint of one, starts on a line of ingredients. That includes a sentence that begins "may have" or the like, unless it follows an abbreviation, a stop inside brackets or a line with no stop, where finding it is only tested. A warning's lines hold just that wording, any lead-in and the rest of its sentence. Which wordings, hints and lead-ins are recognized is only tested. So is most of where a sentence ends, and sending a warning with unclear bounds for review.
+3. **The longest phrase decides.** None of the table's phrases is overlooked, unless the statement is divided in the middle of it, as it can be at a blank line or a page break. An exception hides an allergen only if it's longer. Without `--capitals`, the label's marks are around just the words that this makes allergens. Reading the table's rows into phrases, adding their plurals and singulars, finding where a word ends, and ignoring capitals and accents are only tested.
+4. **Warnings have their own lines.** No wording that's recognized as a warning, or as a hint of one such as "traces", starts on a line of ingredients. A warning's lines hold just that wording, any lead-in such as "Allergy advice:", and the rest of its sentence, whatever that says. Which wordings are recognized, and sending a warning with unclear bounds for review, are only tested. So is finding a sentence that begins "May have" or the like after an abbreviation, a stop inside brackets or a line with no stop.
 5. **Unbalanced brackets get no label.** A label is printed only if the brackets in the statement as it was written balance, and no part of one is printed for a statement that goes for review. Which characters open and close each shape of bracket is only tested.
-6. **Disagreements are reported.** Every word whose emphasis disagrees with the table is quoted in a report that says how, apart from the words that NOTES.md leaves out, and each report points at such a word. When a label is printed, so is a line for each report, and the exit code is 0 only if there were none. What counts as the supplier's emphasis, which words can't name a food, and the text of those lines are only tested.
+6. **Disagreements are reported.** Every word whose emphasis disagrees with the table is quoted in a report that says how, and each report points at such a word. Words that can't name a food, such as "Ingredients", aren't reported. When a label is printed, so is a line for each report, and the exit code is 0 only if there were none. What counts as the supplier's emphasis, which words can't name a food, and the text of those lines are only tested.
 
-For a dish, each statement is read by the same code, and the whole label is wrapped and printed as in rule 2. A label is printed only if every line of the recipe gave a part, and no piece of one is printed otherwise.
+### A dish
 
-8. **"Contains:" has the right allergens.** The names that are chosen for it are those of every allergen with a phrase that's the longest for some word, in a part's name or outside its statement's warnings, and no others. Naming each once, their order, ignoring capitals, and writing the names on the line are only tested.
-9. **Every part is there, whole.** The label begins with each part once, heaviest first and with ties in order, as its name and then its own brackets. Those hold the statement's words outside its warnings, in order and with the same marks, apart from spaces, commas and full stops. All that can be missing is a leading "Ingredients:", and sentences that have only "Contains", allergens, "and" and punctuation. Where a sentence ends, which of those go, and where commas are added are only tested. That the brackets within a part balance is checked on every run.
-10. **Every warning is there, on lines of its own.** After the parts and "Contains:" come just the parts' warnings, word for word, and each is either printed or counts as the same as one that is. Which count as the same, their order, and refusing one that can't be moved are only tested.
+A label is printed only if every line of the recipe gave a part, and no piece of one is printed otherwise. The whole label is wrapped and printed as in rule 2.
 
-With `--capitals`, those rules hold of the wording before its case is changed, and rule 2 holds of it afterward.
+The rules below start from each part's statement once it has been read. It's only tested that this is the whole statement in the file that the recipe names, read as it would be alone.
 
-11. **Allergens are in capitals, and no marks are added.** Every word keeps its place. Each allergen is put in capitals, each other word with two capitals in a row is put in small letters, and the rest are either kept or put in small letters. Which of the rest are kept, spotting two capitals in a row, and changing the case of a word that isn't plain ASCII are only tested. So is that the supplier's own wording can't join up into a `<b>` or `</b>`.
+8. **"Contains:" has the right allergens.** An allergen is chosen for it exactly when one of its phrases is the longest for some word, in a part's name or outside the warnings of a part's statement. Ignoring capitals, and writing the chosen names on the line, once each, in order and emphasized, are only tested.
+9. **Every part is there, whole.** The label begins with each part once, heaviest first and with ties in order, as its name and then its own brackets. Those hold the statement's words outside its warnings, in order and with the same marks. Spaces, commas and full stops may differ. All else that can be missing is a leading "Ingredients:", and sentences that have only "Contains", allergens, "and" and punctuation. Which of those go, and where the spaces and commas are, are only tested. That the brackets within a part balance is checked on every run.
+10. **Every warning is there, on lines of its own.** After the parts and "Contains:" come just the parts' warnings, word for word. Each is printed, unless it counts as a repeat of one that is. What counts as a repeat, the warnings' order, and refusing one that can't be moved are only tested.
+
+### With `--capitals`
+
+The rules above hold of the wording before its case is changed, and rule 2 holds of it afterward.
+
+11. **Allergens are in capitals, and no marks are added.** Every word keeps its place. Each word that would have been marked is put in capitals. Any other word with two capitals in a row is put in small letters, and the rest are either kept or put in small letters. Which of the rest are kept, spotting two capitals in a row, and changing the case of a word that isn't plain ASCII, such as "crème", are only tested. It's also only tested that a supplier's own wording can't put a `<b>` or `</b>` on the label.
 
 ## What else is only tested
 
