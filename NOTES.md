@@ -1,9 +1,5 @@
 # Notes
 
-## Open questions
-- With `--capitals`, should a supplier's capitals stay on a word that's no allergen? Today "Cocoa BUTTER" prints as "Cocoa butter", since capitals are the emphasis, and rule 3 allows that only on allergens. The cost is that an acronym such as "EDTA" prints as "edta".
-- Should a part's statement such as "Chickpeas", with "Contains: SESAME" on the next line, get a label? Today it goes for review, as it does alone, since it has a lone food on a line and no commas.
-
 ## Rules that must always hold
 1. No ingredient is dropped, changed or reordered. A label that can't hold them all goes for review.
 2. No line is wider than the label, and there are no more lines than it holds.
@@ -27,7 +23,7 @@ Wording
 - Lines break at spaces, before an opening bracket, and after a comma, semicolon, colon, hyphen or slash. Punctuation stays with its word.
 
 With `--capitals`
-- A word that's no allergen, and has two capitals in a row, is printed wholly in small letters. That includes a part's name, "INGREDIENTS" and the first word of a sentence.
+- A word that's no allergen, and has two capitals in a row, is printed wholly in small letters. That includes a part's name, an acronym such as "EDTA", "INGREDIENTS" and the first word of a sentence.
 - A lone capital stays, as in "vitamin A" or "E330", unless an apostrophe joins it to the end of a word in capitals, as in "BAKER'S".
 - A word is measured as it's printed, so "ß" takes two columns once it's "SS".
 - Styled letters that have no other case, such as the mathematical bold in "𝐦𝐢𝐥𝐤", become plain ones when their word has to change case.
@@ -64,7 +60,7 @@ These also go for review
 - An unbalanced bracket of any shape. Those other than round, square and curly ones, such as 【 and 〔, count as one shape.
 - A word that's wider than the label.
 - A statement with no ingredients, or whose ingredients are on several lines with no commas.
-- A line of up to three words with no comma, colon or stop, such as "Butter", if another food may start on the next line.
+- A line of up to three words with no comma, colon or stop, such as "Butter", if another food may start on the next line. That includes "Chickpeas" with "Contains: SESAME" on the next line, even in a dish.
 - A word that's hyphenated across two lines, even by a soft hyphen or over a blank line, since it could be an allergen. So does a hyphen within a line if it hides an allergen, as in "al- monds" or "E - 220".
 - Text that isn't UTF-8, or has control characters or HTML other than those tags.
 
