@@ -600,3 +600,25 @@ test "--capitals leaves a batch's headings alone" with scenarios {
     stderr: "cheese.txt: needs review: the bracket at 1:15 is never closed\n",
   }
 }
+
+test "a table with a list in brackets, or a numbered row, is refused" with scenarios {
+  (listed, input, reason) = each(
+    (
+      "milk: butter\nnut: tree nuts (almond, cashew, walnut)\n",
+      "Sugar, almond, walnut.\n",
+      "line 2: \"tree nuts (almond\" has a bracket, which only an exception may have",
+    ),
+    (
+      "Milk (dairy): butter\n",
+      "Flour, milk.\n",
+      "line 1: \"Milk (dairy)\" has a bracket, which only an exception may have",
+    ),
+    (
+      "1. Milk: butter\n",
+      "Flour, milk.\n",
+      "line 1: the name \"1. Milk\" can't start with a number and a full stop",
+    ),
+  )
+  expect run_with_files(listed, [], "", input)
+    == CommandResult { exit_code: 2, stderr: "deli-label: table.txt: {reason}\n" }
+}
