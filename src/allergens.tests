@@ -1,3 +1,5 @@
+import unicode
+
 fn meaning_in(text: Str, keys: Str) -> Meaning? {
   phrase: List<Text> = keys.words().map(key => "{key}")
   parse(text).phrases.get(phrase)
@@ -110,4 +112,40 @@ test "an allergen's name counts in either form, unlike its other phrases" {
   listed = parse("egg: yolk\nTree Nuts:\ngluten: wheat\nwheat:\nbitters:\nexcept: bitter")
   expect listed.is_name(tokens.of_text(each("EGG", "eggs", "tree nut", "Tree-Nuts", "wheat")))
   expect not listed.is_name(tokens.of_text(each("yolk", "nuts", "bitter", "egg wheat", "")))
+}
+
+test "however a row is numbered or bracketed, each of its foods is found or its line is refused" {
+  number = each("", "1. ", "12.", "3 . ", "1.2 ", "1.2. ", "４．", "5) ", "(6) ")
+  (open, close) = each((", ", ""), (" (", ")"), ("[", "]"), (" \{", ""), ("】 ", ""))
+  row = each(
+    "nut: pecan, almond, walnut",
+    "nut: pecan{open}almond, walnut{close}",
+    "nut: pecan, almond{open}walnut{close}",
+    "nut{open}pecan{close}: almond, walnut",
+  )
+  listed = parse("egg:\n{number}{row}") catch mistake {
+    expect mistake.message().starts_with("line 2: ")
+    return
+  }
+
+  for food in ["nut", "pecan", "almond", "walnut"] {
+    expect listed.phrases.get([food]) is some(:allergen(_))
+  }
+}
+
+test "a bracket of any shape may be in an exception or a comment, and nowhere else" {
+  for code in 0..0x10000 {
+    c = Char.of(u32(code)) else continue
+    if unicode.category(c) is not :open_punctuation | :close_punctuation { continue }
+    expect parse("milk: butter {c}salted") fails _
+    expect parse("milk {c}dairy: butter") fails _
+    if "‚„⹂\u{301d}\u{301e}\u{301f}".contains("{c}") { continue }  // These are quotes.
+    listed = parse("# 1. {c}\nmilk: butter # {c}\nexcept {c}ours: butter {c}cocoa")
+    expect listed.phrases.get(phrase_of(tokens.of_text("butter {c}cocoa"))) == :exception
+  }
+}
+
+test "a name may have a number or a full stop that doesn't number its row" {
+  name = each("7 grain", "E220", "St. Agur", "Yellow no. 5")
+  expect parse("{name}:").names.values() == [name]
 }
