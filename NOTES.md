@@ -37,6 +37,7 @@ The table
 - A name, a phrase or an exception also covers its plural, and every singular that has it as a plural. So "cookies" covers both "cookie" and "cooky". These count like any other phrase, but imply no further forms.
 - A form that the table lists keeps its own meaning, and contradicts nothing. One that several rows imply has all of their allergens, even if an exception implies it too.
 - A table is refused if it has no allergens, has a phrase as both allergen and exception, or has a phrase with quotes, a wildcard or the like.
+- A name such as "1.2 Milk" counts as starting with a number and a full stop.
 
 Warnings
 - A warning starts with "may contain", "traces of", "not suitable for", "made in a factory" or a like wording in src/vocabulary.stet, along with a lead-in such as "Allergy advice: this product". It ends with its sentence. At most four words may come between "may" and "contain", or between "made in" and "factory".

@@ -37,6 +37,8 @@ Phrases match whole words, whatever their capitals, accents and hyphens, and may
 
 The phrase with the most words decides, and an allergen wins a tie. Only what's in the table is marked, and sample/allergens.txt is just a start.
 
+A table is refused, with exit code 2 and the line's number, if an allergen's name or phrase has a bracket of any shape, or its name starts with a number and a full stop. So write `nut: tree nuts, almond, cashew`, and not `1. nut: tree nuts (almond, cashew)`. Exceptions, such as "butter (cocoa)", and comments may have brackets.
+
 ## Warnings
 
 A warning starts a line of its own. The program knows wordings such as "may contain", "traces of" and "made in a factory". It also knows any sentence that begins with "may" or "might" and then "also", "have", "be" or "come", as "May have come into contact with nuts" does.

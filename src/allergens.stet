@@ -29,6 +29,8 @@ pub spec fn is_named(meaning: Meaning, names: Map<Text, Text>) -> Bool {
 pub type Mistake =
   | no_name(line: Int)
   | bad_phrase(line: Int, phrase: Text)
+  | has_bracket(line: Int, phrase: Text)
+  | numbered(line: Int, name: Text)
   | contradiction(line: Int, phrase: Text)
   | no_allergens
 
@@ -36,6 +38,10 @@ pub fn Mistake.message(self) -> Text {
   match self {
     :no_name(line) => "line {line}: expected \"allergen: phrase, phrase\" or \"except: phrase\""
     :bad_phrase(line, phrase) => "line {line}: \"{phrase}\" isn't a single phrase"
+    :has_bracket(line, phrase) =>
+      "line {line}: \"{phrase}\" has a bracket, which only an exception may have"
+    :numbered(line, name) =>
+      "line {line}: the name \"{name}\" can't start with a number and a full stop"
     :contradiction(line, phrase) => "line {line}: \"{phrase}\" is both an allergen and an exception"
     :no_allergens => "the table has no allergens"
   }
@@ -110,6 +116,7 @@ fn Table.add_row(edit self, row: [Token], line: Int) {
   name = tokens.wording(row[..colon_at])
   meaning: Meaning = if row[0].key.starts_with("except") { :exception } else { :allergen([name]) }
   if meaning is :allergen(_) {
+    if is_numbered(row[..colon_at]) { fail Mistake.numbered(line, name) }
     _ = @names.get_or_insert(caseless(name), name)
     @add_phrase(row[..colon_at], meaning, line)
   }
@@ -119,10 +126,21 @@ fn Table.add_row(edit self, row: [Token], line: Int) {
   }
 }
 
+// The name "1. Milk" wouldn't find milk. In "1.2 Milk", the stop is part of the number's token.
+fn is_numbered(name: [Token]) -> Bool {
+  name[0].kind is :number and (name[0].key.has('.') or name.get(1)?.key == ".")
+}
+
 fn Table.add_phrase(edit self, written: [Token], meaning: Meaning, line: Int) {
   proved require is_named(meaning, @names)
 
   if not is_phrase(written) { fail Mistake.bad_phrase(line, tokens.wording(written)) }
+
+  // "Nuts (almond, walnut)" would find neither. An exception that never matches hides nothing.
+  if meaning is :allergen(_) and written.any(token => token.kind is :open(_) | :close(_)) {
+    fail Mistake.has_bracket(line, tokens.wording(written))
+  }
+
   phrase = phrase_of(written)
   both = combined(@phrases.get(phrase) else meaning, meaning)
   @put(phrase, both else fail Mistake.contradiction(line, tokens.wording(written)))
