@@ -622,3 +622,50 @@ test "a table with a list in brackets, or a numbered row, is refused" with scena
   expect run_with_files(listed, [], "", input)
     == CommandResult { exit_code: 2, stderr: "deli-label: table.txt: {reason}\n" }
 }
+
+const pantry_table = """
+  # Allergens (ours)
+  milk: butter, buttermilk, parmesan
+  peanut: groundnut
+  nut: cashew, hazelnut
+  sulfite: sulphur dioxide, E150d
+  except: butter (cocoa)
+  """
+
+fn expect_review_alone_and_in_dish(text: Str, reason: Str) {
+  files = [("goods/part.txt", text)]
+  stderr = "goods/part.txt: needs review: {reason}\n"
+  scenarios.run(main, autostart: false, files: files.map(x => (x.0, x.1.bytes)), () => {
+    scenarios.write_file("table", pantry_table)
+    expect run_command("-a table goods/part.txt") == CommandResult { exit_code: 3, stderr }
+    expect run_command("-a table --goods goods", input: "200 Rice\n30 Part: part.txt\n")
+      == CommandResult { exit_code: 3, stderr: "stdin: line 2: {stderr}" }
+  })
+}
+
+test "brackets that may hold both a warning and ingredients go for review" with scenarios {
+  (text, place) = each(
+    ("Basil, hard pecorino (not suitable for vegetarians; MILK, salt, rennet).\n", "1:22"),
+    ("Pasta, pesto (made in our kitchen from basil, CASHEWS, PARMESAN).\n", "1:14"),
+    ("Rice, chocolate (may contain NUTS; sugar, MILK).\n", "1:17"),
+  )
+  expect_review_alone_and_in_dish(
+    text,
+    "the brackets at {place} may hold ingredients as well as a warning",
+  )
+}
+
+test "brackets that begin with may, or follow a full stop, can list a warning's foods"
+    with scenarios {
+  (input, stdout) = each(
+    (
+      "Rice, chocolate (may contain NUTS, MILK).\n",
+      "Rice, chocolate\n(may contain <b>NUTS</b>, <b>MILK</b>).\n",
+    ),
+    (
+      "Rice, salt. (Made in a factory that handles NUTS, MILK.)\n",
+      "Rice, salt.\n(Made in a factory that handles <b>NUTS</b>, <b>MILK</b>.)\n",
+    ),
+  )
+  expect run_with_files(pantry_table, [], "-w 80", input) == CommandResult { stdout }
+}
