@@ -100,12 +100,45 @@ spec fn is_one_sentence(run: [Token], start: Int, end: Int) -> Bool {
     and every at in start + 1..end { not is_sentence_end(run, at) }
 }
 
+// A warning in an ingredient's brackets lists nothing, unless it's foods that "may" be there.
+pub spec fn has_no_list_in_warning(sections: [Section]) -> Bool {
+  every at in 1..sections.size {
+    if are_its_brackets(sections[at - 1], sections[at]) {
+      every token in sections[at].tokens {
+        token.key != ";" and (token.key != "," or begins_with_may(sections[at].tokens))
+      }
+    }
+  }
+}
+
+spec fn are_its_brackets(list: Section, warning: Section) -> Bool {
+  list.role is :ingredients
+    and warning.role is :warning
+    and warning.tokens.first()?.kind is some(:open(_))
+    and any at, token in list.tokens {
+      may_end_ingredient(token)
+        and every later in at..list.tokens.size { list.tokens[later].key != "." }
+    }
+}
+
+spec fn begins_with_may(run: [Token]) -> Bool {
+  any at, token in run {
+    token.key == "may" and every earlier in 0..at { run[earlier].kind is not :word }
+  }
+}
+
+// This is true of the A in "vitamin A" and the number in "E220", though neither names a food.
+fn may_end_ingredient(token: Token) -> Bool {
+  not vocabulary.is_lead_in_or_sign(token) and not vocabulary.is_heading(token)
+}
+
 pub fn split(run: [Token]) -> List<Section> {
   claim if succeeds { result.flat_map(section => section.tokens) == run }
   claim if succeeds { brackets.is_balanced(run) }
 
   // No warning starts among the ingredients, and each runs just to the end of its sentence.
   claim if succeeds { has_right_roles(result, run) }
+  claim if succeeds { has_no_list_in_warning(result) }
 
   depths = brackets.depths(run)
   var sections = List<Section>(), placed = 0, start = 0

@@ -435,3 +435,47 @@ test "it goes for review if nothing shows whether such words begin a sentence" {
     )
   ) fails :unclear_warning(_)
 }
+
+test "an ingredient's own list never joins the warning that's in its brackets" {
+  ingredient =
+    each("pesto", "St. Agur", "vit. A", "egg product", "ham min. 2.5%", "E120", "brie* (soft)")
+  between = each("", " ", "\n", "\n\n", ", ", ": ", " - ", "! ", "\n\nWarning: ")
+  (open, close) = each(("(", ")."), ("[", ".] Salt"), ("【", "】"))
+  for held in [
+    "not suitable for vegetarians; milk",
+    "not suitable for vegetarians, milk",
+    "Made in our kitchen from oil (basil, milk)",
+    "may contain nuts； milk",
+    "this may contain nuts, milk",
+    "might contain nuts, milk",
+  ] {
+    expect outcome("Rice, {ingredient}{between}{open}{held}{close}") == "review"
+  }
+}
+
+test "an ingredient's brackets are a warning if they list nothing, or just what may be there" {
+  warning = each(
+    "(not suitable for vegetarians).",
+    "(made in a factory that handles nuts and milk)",
+    "(contains traces of nuts 0,1%)",
+    "[MAY CONTAIN NUTS, MILK]",
+    "(may, however, contain nuts (pecans, almonds))",
+  )
+  expect parts("Rice; pesto {warning}") == "Rice; pesto|<{warning}>"
+}
+
+test "a warning's brackets may list anything if they don't follow an ingredient" {
+  before = each(
+    "",
+    "Ingredients: ",
+    "Rice. ",
+    "Rice.*\n",
+    "Rice, herbs etc. ",
+    "Rice, salt 2 g. ",
+    "Cake (flour.) ",
+    "Rice. Allergy advice: ",
+    "Rice\n\nMay contain egg\n\n",
+  )
+  warning = "(Made in a factory that handles nuts{each(",", ";")} milk.)"
+  expect parts("{before}{warning}").ends_with("<{warning}>")
+}

@@ -51,6 +51,10 @@ pub fn parse(bytes: [u8], listed: Table) -> List<Paragraph> {
   }
 
   claim if succeeds {
+    sections.has_no_list_in_warning(result.map(paragraph => section_of(paragraph)))
+  }
+
+  claim if succeeds {
     every paragraph in result { matching.follows_table(paragraph.words, listed) }
   }
 
