@@ -45,7 +45,8 @@ Warnings
 - After a line with no stop, an abbreviation such as "etc." or a stop inside brackets, such a sentence begins only if its first word has a capital. It doesn't begin after a line that ends with a comma, a colon or a joining word, nor inside a bracket that follows an ingredient. If capitals can't tell, as with "SALT" and then "MAY HAVE" on the next line, the statement goes for review.
 - A warning needn't end with a full stop. So one that ends its line with a comma takes in the next line, and one that lists its foods with blank lines between them ends at the first. An abbreviation that src/vocabulary.stet lacks may also end one early.
 - A warning's bullet, quotes and footnote marks stay with it. Its allergens are marked and compared too. "Contains milk" isn't a warning.
-- Brackets that hold only a warning and end a sentence are a warning. Any other warning in brackets goes for review.
+- For README.md's rule on a warning's brackets, they follow an ingredient even across a blank line or an exclamation mark, but not across an abbreviation's stop or another warning. Any word or number but a lead-in or "Ingredients" counts as an ingredient. The comma in "0,1%" doesn't count.
+- Brackets that pass that rule, begin with a warning and end a sentence are a warning. Any other warning in brackets goes for review.
 - So does a sentence that only hints at a warning, by words such as "may be present", "traces", "handles", "factory" or "cross-contamination".
 - So does a warning in the middle of the ingredients, as in "flour, may contain nuts, milk", since moving it would reorder the wording.
 - So does a warning with unclear bounds: one that runs into "Contains" or a heading, one with a line break that has no comma or joining word such as "and" beside it, one that a blank line cuts short, or one that may end at an abbreviation, as in "1% max. Sugar" or "nuts etc. Sugar".

@@ -43,6 +43,8 @@ A table is refused, with exit code 2 and the line's number, if an allergen's nam
 
 A warning starts a line of its own. The program knows wordings such as "may contain", "traces of" and "made in a factory". It also knows any sentence that begins with "may" or "might" and then "also", "have", "be" or "come", as "May have come into contact with nuts" does.
 
+Where brackets with a warning follow an ingredient, with no full stop between, they may hold its own ingredients too. So the statement goes for review if they hold a semicolon, or if they hold a comma and their first word isn't "may". "Pecorino (not suitable for vegetarians; MILK, salt)." goes for review, and "chocolate (may contain NUTS, MILK)." gets a label.
+
 NOTES.md says what counts as a warning or as a supplier's emphasis, and what else goes for review.
 
 ## Dishes
@@ -91,6 +93,7 @@ Each of these can give a wrong label with exit code 0, so read a new label befor
 - **A warning in wording that the program doesn't know stays with the ingredients, and isn't reported.** "Pork, salt. Could have touched NUTS." comes out as one line.
 - **An exception reaches across a line break,** since suppliers wrap their text. If "Sugar, cocoa" and "butter, salt." are two lines that lack a comma between them, they're read as cocoa butter, and the butter isn't marked.
 - **A warning needn't end with a full stop,** so it can end in the wrong place. If the line "May contain NUTS," is followed by "sugar, water.", those ingredients are printed as part of the warning. If "May contain NUTS" is followed by a blank line and "EGG", the egg is printed as an ingredient.
+- **An ingredient in a warning's brackets can be taken for part of the warning,** if they have no semicolon and either have no comma or begin with "may", or if a full stop comes before them. In "pesto (made in our kitchen from basil and CASHEWS)." and "chocolate (may contain NUTS, sugar, MILK).", every food in the brackets is printed with the warning, and is left off a dish's "Contains:" line.
 - **A dish's "Contains:" line counts every mention outside a warning.** Even "Free from nuts" puts nuts on it, and so does a warning in wording that the program doesn't know.
 - **Capitals can't make every allergen stand out.** With `--capitals`, an allergen such as "E220" looks no different from "E330", and one in a script that has no capitals is printed as it was written.
 
@@ -107,7 +110,7 @@ These hold for every statement and every table, from the statement's bytes to th
 1. **The wording is kept.** Apart from white space, invisible characters, emphasis tags, asterisks and underscores, the label has all of the statement's characters, in order. It adds only its own marks and line breaks, and words with white space between them stay apart. Asterisks and underscores are all kept too, if none comes just before a letter, a digit, or an opening bracket or quote. Otherwise, telling a footnote's mark from the supplier's emphasis is only tested.
 2. **The label fits.** No line's words and spaces take more columns than the label has, counted as a terminal would, and there are no more lines than it holds. Where a line may break, and taking the fewest lines, are only tested.
 3. **The longest phrase decides.** None of the table's phrases is overlooked, unless the statement is divided in the middle of it, as it can be at a blank line or a page break. An exception hides an allergen only if it's longer. Without `--capitals`, the label's marks are around just the words that this makes allergens. Reading the table's rows into phrases, adding their plurals and singulars, finding where a word ends, and ignoring capitals and accents are only tested.
-4. **Warnings have their own lines.** No wording that's recognized as a warning, or as a hint of one such as "traces", starts on a line of ingredients. A warning's lines hold just that wording, any lead-in such as "Allergy advice:", and the rest of its sentence, whatever that says. Which wordings are recognized, and sending a warning with unclear bounds for review, are only tested. So is finding a sentence that begins "May have" or the like after an abbreviation, a stop inside brackets or a line with no stop.
+4. **Warnings have their own lines.** No wording that's recognized as a warning, or as a hint of one such as "traces", starts on a line of ingredients. A warning's lines hold just that wording, any lead-in such as "Allergy advice:", and the rest of its sentence, whatever that says. One that's in brackets straight after an ingredient, with no full stop between, has no semicolon, and no comma outside a number unless its first word is "may". Which wordings are recognized, which words count as an ingredient there, and sending any other warning with unclear bounds for review, are only tested. So is finding a sentence that begins "May have" or the like after an abbreviation, a stop inside brackets or a line with no stop.
 5. **Unbalanced brackets get no label.** A label is printed only if the brackets in the statement as it was written balance, and no part of one is printed for a statement that goes for review. Which characters open and close each shape of bracket is only tested.
 6. **Disagreements are reported.** Every word whose emphasis disagrees with the table is quoted in a report that says how, and each report points at such a word. Words that can't name a food, such as "Ingredients", aren't reported. When a label is printed, so is a line for each report, and the exit code is 0 only if there were none. What counts as the supplier's emphasis, which words can't name a food, and the text of those lines are only tested.
 

@@ -233,6 +233,8 @@ test "the limits in README.md are as it gives them" with scenarios {
     ("Sugar, cocoa\nbutter, salt.", "Sugar, cocoa butter, salt.\n"),
     ("Oil. May contain NUTS,\nsugar, water.", "Oil.\nMay contain <b>NUTS</b>, sugar, water.\n"),
     ("Oil. May contain NUTS\n\nEGG", "Oil.\nMay contain <b>NUTS</b>\n<b>EGG</b>\n"),
+    ("Dip (made on site from oil and EGG).", "Dip\n(made on site from oil and <b>EGG</b>).\n"),
+    ("Bar (may contain NUTS, oil, EGG).", "Bar\n(may contain <b>NUTS</b>, oil, <b>EGG</b>).\n"),
   )
   with_tool(() => {
     expect run_command("-a table", input: input) == CommandResult { stdout }

@@ -12,6 +12,7 @@ pub type Review =
   | unopened_bracket(at: Position)
   | mismatched_bracket(at: Position, opened_at: Position)
   | nested_warning(at: Position)
+  | mixed_brackets(at: Position)
   | unclear_warning(at: Position)
   | attached_warning(at: Position)
   | nothing_left
@@ -31,6 +32,7 @@ pub fn Review.message(self) -> Text {
     :unopened_bracket(at) => "the bracket at {at} was never opened"
     :mismatched_bracket(at, opened_at) => "the bracket at {at} doesn't match the one at {opened_at}"
     :nested_warning(at) => "the warning at {at} is inside an ingredient's brackets"
+    :mixed_brackets(at) => "the brackets at {at} may hold ingredients as well as a warning"
     :unclear_warning(at) => "the warning at {at} can't be told apart from the ingredients"
     :attached_warning(at) => "the warning at {at} can't be moved out of its sentence"
     :nothing_left => "the statement has nothing to put in the part's brackets"

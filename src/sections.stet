@@ -165,7 +165,37 @@ pub fn split(run: [Token]) -> List<Section> {
   }
 
   place(edit sections, :ingredients, run, placed, run.size)
+  check_bracketed_warnings(sections)
   sections
+}
+
+// In "pesto (made in our kitchen from basil, cashews)", the cashews are an ingredient.
+fn check_bracketed_warnings(sections: [Section]) {
+  claim if succeeds { has_no_list_in_warning(sections) }
+
+  var follows_ingredient = false
+  for at, section in sections {
+    invariant has_no_list_in_warning(sections[..at])
+    invariant if 0 < at < sections.size and are_its_brackets(sections[at - 1], sections[at]) {
+      follows_ingredient
+    }
+
+    run = section.tokens
+    if section.role is :warning {
+      if follows_ingredient and run[0].kind is :open(_) and may_list_ingredients(run) {
+        fail Review.mixed_brackets(run[0].position)
+      }
+
+      follows_ingredient = false
+    } else if run.last_where(token => token.key == "." or may_end_ingredient(token)) is some(last) {
+      follows_ingredient = last.key != "."
+    }
+  }
+}
+
+fn may_list_ingredients(warning: [Token]) -> Bool {
+  is_may = warning.first_where(token => token.kind is :word)?.key == "may"
+  warning.any(token => token.key == ";" or (token.key == "," and not is_may))
 }
 
 spec fn is_placed(sections: [Section], run: [Token], end: Int) -> Bool {
