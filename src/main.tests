@@ -631,6 +631,8 @@ const pantry_table = """
   peanut: groundnut
   nut: cashew, hazelnut
   sulfite: sulphur dioxide, E150d
+  fish:
+  shellfish:
   except: butter (cocoa)
   """
 
@@ -670,4 +672,25 @@ test "brackets that begin with may, or follow a full stop, can list a warning's 
     ),
   )
   expect run_with_files(pantry_table, [], "-w 80", input) == CommandResult { stdout }
+}
+
+test "a hyphen that hides an allergen goes for review" with scenarios {
+  (text, reason) = each(
+    ("Rice, ground-NUT oil.\n", "the hyphen at 1:13 may hide peanut"),
+    ("Sugar, pea- nuts, salt.\n", "the hyphen at 1:11 may hide peanut"),
+    ("Sugar, colour E- 150d.\n", "the hyphen at 1:16 may hide sulfite"),
+    ("Rice, shell- fish, salt.\n", "the hyphen at 1:12 may hide shellfish"),
+  )
+  expect_review_alone_and_in_dish(text, reason)
+}
+
+test "hyphens and blank lines that hide nothing keep their label" with scenarios {
+  input = "Rice, hazel-NUTS, BUTTER-MILK, SULPHUR-DIOXIDE, butter (cocoa), salt\n\nKeep cold.\n"
+  expect run_with_files(pantry_table, [], "-w 80", input) == CommandResult {
+    stdout: """
+      Rice, hazel-<b>NUTS</b>, <b>BUTTER</b>-<b>MILK</b>, <b>SULPHUR</b>-<b>DIOXIDE</b>, butter (cocoa), salt
+      Keep cold.
+
+      """,
+  }
 }
