@@ -153,3 +153,63 @@ test "the words after a warning on its line aren't a line of their own" {
   expect allergens_by_role("Oil, egg. May contain nuts. Keep\nrefrigerated.")
     == "ingredients: egg|warning: nuts|ingredients: "
 }
+
+const long_phrases = """
+  peanut: groundnut, monkey nut
+  nut: hazelnut
+  fish:
+  shellfish:
+  milk: goat's cheese, St. Agur, half-and-half
+  soy: hydrolysed vegetable protein, soy sauce
+  wheat: soy sauce, bulgur - coarse
+  sulfite: sulphur dioxide, E150d
+  except: nut oil
+  """
+
+table Phrase | text: Str                      | allergen: Str {
+  peanuts    | "peanuts"                      | "peanut"
+  groundnut  | "groundNUT"                    | "peanut"
+  monkey_nut | "monkey nuts"                  | "peanut"
+  hazelnut   | "hazelnut"                     | "nut"
+  shellfish  | "shellfish"                    | "shellfish"
+  cheese     | "goat's cheese"                | "milk"
+  agur       | "St. Agur"                     | "milk"
+  half       | "half and half"                | "milk"
+  protein    | "hydrolysed vegetable protein" | "soy"
+  sauce      | "soy sauce"                    | "wheat"
+  bulgur     | "bulgur - coarse"              | "wheat"
+  dioxide    | "sulphur dioxide"              | "sulfite"
+  caramel    | "E150d"                        | "sulfite"
+}
+
+table Hyphen | text: Str {
+  touching   | "-"
+  ending     | "- "
+  starting   | " -"
+  spaced     | " - "
+  doubled    | " -- "
+  dash       | "–"
+  wrapped    | " -\n"
+}
+
+// Each cut goes between two of the phrase's characters, in place of any space.
+fn expect_found_or_refused(phrase: Phrase, cuts: [(u8, Str)]) {
+  var pieces: List<Text> = phrase.text.chars.map(c => "{c}")
+  for (position, cut) in cuts {
+    at = 1 + Int(position) % (pieces.size - 1)
+    pieces[at] = "{cut}{pieces[at].trim()}"
+  }
+
+  listed = allergens.parse(long_phrases)
+  for setting in ["Rice, _, salt.", "Rice, mix (raw-_ oil)", "Rice, salt. May contain _"] {
+    paragraphs = parse(setting.replace("_", pieces.join("")), listed) catch _ { continue }
+    found = paragraphs.flat_map(paragraph => matching.allergens_among(paragraph.words, listed))
+    expect found.has(phrase.allergen)
+  }
+}
+
+type Hyphens = List<(u8, Hyphen)> where 1 <= it.size <= 4
+
+test "no hyphens in a phrase hide its own allergen" (phrase: Phrase, hyphens: Hyphens) {
+  expect_found_or_refused(phrase, hyphens.map(((position, hyphen)) => (position, hyphen.text)))
+}
