@@ -63,7 +63,9 @@ These also go for review
 - A word that's wider than the label.
 - A statement with no ingredients, or whose ingredients are on several lines with no commas.
 - A line of up to three words with no comma, colon or stop, such as "Butter", if another food may start on the next line. That includes "Chickpeas" with "Contains: SESAME" on the next line, even in a dish.
-- A word that's hyphenated across two lines, even by a soft hyphen or over a blank line, since it could be an allergen. So does a hyphen within a line if it hides an allergen, as in "al- monds" or "E - 220".
+- A word that's hyphenated across two lines, even by a soft hyphen or over a blank line, since it could be an allergen.
+- A hyphen between two unmarked halves of a word in any allergen's phrase, as in "al- monds" or "di-oxide", or of a phrase such as "E - 220".
+- A hyphen that hides an allergen, as README.md says. Each hyphen in the phrase is tried both as a space and as nothing, and the words around it are read as they stand. So "ground-nut free" gets a label if "groundnut free" is an exception, and it doesn't help that peanuts are listed elsewhere in the statement.
 - Text that isn't UTF-8, or has control characters or HTML other than those tags.
 
 Recipes

@@ -37,6 +37,8 @@ Phrases match whole words, whatever their capitals, accents and hyphens, and may
 
 The phrase with the most words decides, and an allergen wins a tie. Only what's in the table is marked, and sample/allergens.txt is just a start.
 
+A statement goes for review if reading across its hyphens, with or without spaces beside them, finds an allergen that those words don't otherwise have. So "ground-NUT", "pea- nuts" and "E- 150d" do, if the table has them. "hazel-NUTS", which is nut either way, and "SULPHUR-DIOXIDE" get their labels.
+
 A table is refused, with exit code 2 and the line's number, if an allergen's name or phrase has a bracket of any shape, or its name starts with a number and a full stop. So write `nut: tree nuts, almond, cashew`, and not `1. nut: tree nuts (almond, cashew)`. Exceptions, such as "butter (cocoa)", and comments may have brackets.
 
 ## Warnings

@@ -14,6 +14,10 @@ pub type Table {
   pub readonly longest: Size,
   pub readonly names: Map<Text, Text>,  // each allergen as its first row spells it, by `caseless`
   pub readonly allergen_words: Set<Text>,  // the keys that are in any allergen's phrases
+
+  // The allergens' phrases by their spelling, which is their keys run together with no hyphens.
+  pub readonly by_spelling: Map<Text, List<List<Text>>> = Map(),
+  pub readonly longest_spelling: Size = 0,
 }
   claim every phrase, _ in @phrases { phrase.size <= @longest }
   claim every _, meaning in @phrases { is_named(meaning, @names) }
@@ -217,6 +221,12 @@ fn Table.put(edit self, take phrase: List<Text>, take meaning: Meaning) {
   proved require is_named(meaning, @names)
 
   @longest = max(@longest, phrase.size)
-  if meaning is :allergen(_) { @allergen_words.extend(phrase) }
+  if meaning is :allergen(_) {
+    @allergen_words.extend(phrase)
+    spelling = phrase.filter(key => key != "-").join("")
+    @longest_spelling = max(@longest_spelling, spelling.size)
+    @by_spelling.get_or_insert(spelling, []).push_unique(phrase)
+  }
+
   @phrases[phrase] = meaning
 }

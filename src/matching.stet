@@ -113,6 +113,32 @@ pub fn allergens_among(words: [Judged], listed: Table) -> List<Text> {
   deciding_matches(keys, listed).flat_map(found => found.meaning.names())
 }
 
+// The allergens that these keys have, when they're between those others.
+pub fn allergens_between(before: [Text], keys: [Text], after: [Text], listed: Table) -> List<Text> {
+  all = before + keys + after
+  best = deciders(all, listed)
+  var names = List<Text>()
+  for found in all_matches(all, listed) {
+    for at in max(found.start, before.size)..min(found.end, before.size + keys.size) {
+      if best[at]?.rank() == found.rank() { names.append(found.meaning.names()) }
+    }
+  }
+
+  names
+}
+
+// A phrase's allergens when it's between these keys, or none if longer phrases take all its words.
+pub fn allergens_of_phrase(
+  before: [Text],
+  phrase: [Text],
+  after: [Text],
+  listed: Table,
+) -> List<Text> {
+  deciding_matches(before + phrase + after, listed)
+    .filter(found => found.start == before.size and found.end == before.size + phrase.size)
+    .flat_map(found => found.meaning.names())
+}
+
 fn deciding_matches(keys: [Text], listed: Table) -> List<Match> {
   claim every found: Match {
     if found.meaning is :allergen(_) { result.has(found) == decides_a_word(found, keys, listed) }

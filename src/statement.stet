@@ -6,6 +6,7 @@ import ./matching { Judged }
 import ./review { Review }
 import ./sections { Role, Section }
 import ./source { Character }
+import ./splits
 import ./tokens { Token }
 import ./vocabulary
 
@@ -77,7 +78,8 @@ pub fn parse(bytes: [u8], listed: Table) -> List<Paragraph> {
     words: matching.judge(section.tokens, listed),
   })
 
-  for paragraph in paragraphs { check_no_allergen_is_split(paragraph.words, listed) }
+  for paragraph in paragraphs { check_unmarked_halves(paragraph.words, listed) }
+  splits.check(found, listed)
 
   proof flat_map_same(
     paragraphs,
@@ -120,8 +122,8 @@ fn check_words_are_whole(run: [Token]) {
 }
 
 // Text that's pasted from a page keeps such a hyphen but may lose the line break, as in "al- monds"
-// or "E- 220".
-fn check_no_allergen_is_split(words: [Judged], listed: Table) {
+// or "E- 220". Unlike splits.check, this refuses even one word of a phrase, as in "di-oxide".
+fn check_unmarked_halves(words: [Judged], listed: Table) {
   for at in 2..words.size {
     hyphen = words[at - 1].token
     if hyphen.key != "-" or words[at - 2].is_allergen() or words[at].is_allergen() { continue }

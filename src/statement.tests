@@ -119,7 +119,10 @@ test "wherever a hyphen splits an allergen, it's found or the statement goes for
       "{open}{word[..at]}{hyphen}{close}{gap}{open}{word[at..]}{close}"
     }
 
-    found = allergens_by_role("salt, {split}") catch :split_word(_) { continue }
+    found = allergens_by_role("salt, {split}") catch :split_word(_) | :split_by_hyphen(_, _) {
+      continue
+    }
+
     expect found != "ingredients: "
   }
 }

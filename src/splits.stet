@@ -1,0 +1,95 @@
+// Looks for an allergen's phrase that matching misses because a hyphen splits it.
+import ./allergens { Table }
+import ./matching
+import ./review { Review }
+import ./sections { Section }
+import ./source { Position }
+
+// No phrase has this key, so none reaches from one section into the next.
+const section_end = "\n"
+
+// A token other than a hyphen, by the index of its key, and any hyphen that's just before it.
+data Piece { at: Int, cut: Position? }
+
+// The whole statement. Its keys are those that matching compares.
+data Wording { keys: List<Text>, pieces: List<Piece> }
+
+// Fails if reading across any cuts finds an allergen that those words don't otherwise have.
+pub fn check(found: [Section], listed: Table) {
+  if not found.any(section => section.tokens.any(token => token.key == "-")) { return }
+  wording = Wording(found)
+  var last_cut = 0
+  for at, piece in wording.pieces {
+    if piece.cut is none { continue }
+    for start in max(last_cut, at - listed.longest_spelling)..at {
+      wording.check_phrases_from(start, at, listed)
+    }
+
+    last_cut = at
+  }
+}
+
+fn Wording.new(found: [Section]) -> Wording {
+  var keys = List<Text>(), pieces = List<Piece>(), cut: Position? = none
+  for section in found {
+    compared = allergens.compared_positions(section.tokens)
+    first_key = keys.size
+    for at, token in section.tokens {
+      if token.key == "-" {
+        cut = token.position
+      } else {
+        pieces.push(Piece { at: keys.size, cut: cut.take() })
+      }
+
+      if compared.get(keys.size - first_key) == at { keys.push(token.key) }
+    }
+
+    keys.push(section_end)
+  }
+
+  Wording { keys, pieces }
+}
+
+// Tries each run of pieces that begins at `start` and reaches past the cut before `first_cut`.
+fn Wording.check_phrases_from(self, start: Int, first_cut: Int, listed: Table) {
+  var spelling = ""
+  for last in start..min(start + listed.longest_spelling, @pieces.size) {
+    spelling.add(@keys[@pieces[last].at])
+    if spelling.size > listed.longest_spelling { return }
+    if last >= first_cut and listed.by_spelling.get(spelling) is some(phrases) {
+      for phrase in phrases { @check_phrase(@pieces[start..=last], phrase, listed) }
+    }
+  }
+}
+
+// The words around the run are read as they stand, so that a longer phrase still decides.
+fn Wording.check_phrase(self, run: [Piece], phrase: [Text], listed: Table) {
+  if not @can_be_read_as(run, phrase) { return }
+  start = run[0].at
+  end = run[run.size - 1].at + 1
+  before = @keys[..start].last_items(listed.longest)
+  after = @keys[end..].first_items(listed.longest)
+  had = matching.allergens_between(before, @keys[start..end], after, listed)
+  for name in matching.allergens_of_phrase(before, phrase, after, listed) {
+    if had.any(own => allergens.caseless(own) == allergens.caseless(name)) { continue }
+    cut = run[1..].filter_map(piece => piece.cut)[0]
+    fail Review.split_by_hyphen(cut, name)
+  }
+}
+
+// Given that they're spelled alike, whether each of the phrase's words is made of whole pieces,
+// with only hyphens between them. "Pea nut-butter" isn't "peanut butter".
+fn Wording.can_be_read_as(self, run: [Piece], phrase: [Text]) -> Bool {
+  words = phrase.filter(key => key != "-")
+  var word = "", done = 0
+  for piece in run {
+    if not word.is_empty() and piece.cut is none { return false }
+    word.add(@keys[piece.at])
+    if words.get(done) == word {
+      word.clear()
+      done += 1
+    }
+  }
+
+  done == words.size
+}
