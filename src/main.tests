@@ -694,3 +694,10 @@ test "hyphens and blank lines that hide nothing keep their label" with scenarios
       """,
   }
 }
+
+test "a blank line or a page break that hides an allergen goes for review" with scenarios {
+  expect_review_alone_and_in_dish(
+    "Apricots, preservative sulphur{each("\n\n", "\n\u{c}")}dioxide, salt.\n",
+    "the blank line or page break before 3:1 may hide sulfite",
+  )
+}
