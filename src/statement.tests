@@ -216,3 +216,31 @@ type Hyphens = List<(u8, Hyphen)> where 1 <= it.size <= 4
 test "no hyphens in a phrase hide its own allergen" (phrase: Phrase, hyphens: Hyphens) {
   expect_found_or_refused(phrase, hyphens.map(((position, hyphen)) => (position, hyphen.text)))
 }
+
+test "no blank line or page break in a phrase hides its own allergen, even among hyphens" (
+  phrase: Phrase,
+  hyphen: (u8, Hyphen)?,
+) {
+  for gap in ["\n\n", "\n\u{c}", "\u{c}", " \r\n \r\n\r\n", " -\n\n", "\n\n- "] {
+    var so_far = List<(u8, Str)>()
+    if hyphen is some((position, sign)) { so_far.push((position, sign.text)) }
+    for at, byte in phrase.text.bytes {
+      if byte != ' ' { continue }
+      so_far.push((u8(at - 1), gap))
+      expect_found_or_refused(phrase, so_far.last_items(1))
+      expect_found_or_refused(phrase, so_far)
+    }
+  }
+}
+
+test "a blank line that hides no allergen gets a label" {
+  (text, expected) = each(
+    ("Oil, wheat\n\nFlour, salt", "ingredients: wheat|ingredients: "),
+    ("Oil, peanut\n\nButter, salt", "ingredients: peanut|ingredients: Butter"),
+    ("Oil, soy.\n\nSauce: salt", "ingredients: soy|ingredients: "),
+    ("Oil, dip (salt, soy\n\nsauce)", "ingredients: soy sauce"),
+    ("Oil, soy\u{c}sauce", "ingredients: soy sauce"),
+    ("Oil, pea\n\nNuts, salt", "ingredients: |ingredients: Nuts"),
+  )
+  expect allergens_by_role(text) == expected
+}
