@@ -12,6 +12,7 @@
 9. Every part of a dish is on its label, with all of its ingredients in its supplier's order, and none of them strays into another part's brackets.
 10. Every warning of every part is on the dish's label, and never shares a line with the ingredients or with "Contains:".
 11. With `--capitals`, every allergen on the label is in capitals, and the label has no `<b>` or `</b>`.
+12. Where a statement has one of the table's phrases, a hyphen in it, or a blank line or page break between its words, never hides its allergen.
 
 ## Other rules
 Wording
@@ -65,7 +66,7 @@ These also go for review
 - A line of up to three words with no comma, colon or stop, such as "Butter", if another food may start on the next line. That includes "Chickpeas" with "Contains: SESAME" on the next line, even in a dish.
 - A word that's hyphenated across two lines, even by a soft hyphen or over a blank line, since it could be an allergen.
 - A hyphen between two unmarked halves of a word in any allergen's phrase, as in "al- monds" or "di-oxide", or of a phrase such as "E - 220".
-- A hyphen that hides an allergen, as README.md says. Each hyphen in the phrase is tried both as a space and as nothing, and the words around it are read as they stand. So "ground-nut free" gets a label if "groundnut free" is an exception, and it doesn't help that peanuts are listed elsewhere in the statement.
+- A hyphen or a blank line that hides an allergen, as README.md says. Each hyphen in the phrase is tried both as a space and as nothing, and each blank line as a space. The words around it are read as they stand. So "ground-nut free" gets a label if "groundnut free" is an exception, and it doesn't help that peanuts are listed elsewhere in the statement.
 - Text that isn't UTF-8, or has control characters or HTML other than those tags.
 
 Recipes

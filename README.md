@@ -37,7 +37,7 @@ Phrases match whole words, whatever their capitals, accents and hyphens, and may
 
 The phrase with the most words decides, and an allergen wins a tie. Only what's in the table is marked, and sample/allergens.txt is just a start.
 
-A statement goes for review if reading across its hyphens, with or without spaces beside them, finds an allergen that those words don't otherwise have. So "ground-NUT", "pea- nuts" and "E- 150d" do, if the table has them. "hazel-NUTS", which is nut either way, and "SULPHUR-DIOXIDE" get their labels.
+A statement goes for review if reading across its hyphens, with or without spaces beside them, finds an allergen that those words don't otherwise have. So "ground-NUT", "pea- nuts" and "E- 150d" do, if the table has them. "hazel-NUTS", which is nut either way, and "SULPHUR-DIOXIDE" get their labels. It also goes for review if reading a blank line or a page break as a space finds such an allergen, as when one comes between "sulphur" and "dioxide".
 
 A table is refused, with exit code 2 and the line's number, if an allergen's name or phrase has a bracket of any shape, or its name starts with a number and a full stop. So write `nut: tree nuts, almond, cashew`, and not `1. nut: tree nuts (almond, cashew)`. Exceptions, such as "butter (cocoa)", and comments may have brackets.
 
@@ -111,7 +111,7 @@ These hold for every statement and every table, from the statement's bytes to th
 
 1. **The wording is kept.** Apart from white space, invisible characters, emphasis tags, asterisks and underscores, the label has all of the statement's characters, in order. It adds only its own marks and line breaks, and words with white space between them stay apart. Asterisks and underscores are all kept too, if none comes just before a letter, a digit, or an opening bracket or quote. Otherwise, telling a footnote's mark from the supplier's emphasis is only tested.
 2. **The label fits.** No line's words and spaces take more columns than the label has, counted as a terminal would, and there are no more lines than it holds. Where a line may break, and taking the fewest lines, are only tested.
-3. **The longest phrase decides.** None of the table's phrases is overlooked, unless the statement is divided in the middle of it, as it can be at a blank line or a page break. An exception hides an allergen only if it's longer. Without `--capitals`, the label's marks are around just the words that this makes allergens. Reading the table's rows into phrases, adding their plurals and singulars, finding where a word ends, and ignoring capitals and accents are only tested.
+3. **The longest phrase decides.** None of the table's phrases is overlooked, unless the statement is divided in the middle of it, as it can be at a blank line or a page break, or a hyphen splits it. Sending the statement for review if that hides an allergen is only tested. An exception hides an allergen only if it's longer. Without `--capitals`, the label's marks are around just the words that this makes allergens. Reading the table's rows into phrases, adding their plurals and singulars, finding where a word ends, and ignoring capitals and accents are only tested.
 4. **Warnings have their own lines.** No wording that's recognized as a warning, or as a hint of one such as "traces", starts on a line of ingredients. A warning's lines hold just that wording, any lead-in such as "Allergy advice:", and the rest of its sentence, whatever that says. One that's in brackets straight after an ingredient, with no full stop between, has no semicolon, and no comma outside a number unless its first word is "may". Which wordings are recognized, which words count as an ingredient there, and sending any other warning with unclear bounds for review, are only tested. So is finding a sentence that begins "May have" or the like after an abbreviation, a stop inside brackets or a line with no stop.
 5. **Unbalanced brackets get no label.** A label is printed only if the brackets in the statement as it was written balance, and no part of one is printed for a statement that goes for review. Which characters open and close each shape of bracket is only tested.
 6. **Disagreements are reported.** Every word whose emphasis disagrees with the table is quoted in a report that says how, and each report points at such a word. Words that can't name a food, such as "Ingredients", aren't reported. When a label is printed, so is a line for each report, and the exit code is 0 only if there were none. What counts as the supplier's emphasis, which words can't name a food, and the text of those lines are only tested.
@@ -134,6 +134,6 @@ The rules above hold of the wording before its case is changed, and rule 2 holds
 
 ## What else is only tested
 
-The proofs don't say that a sound statement gets a label. A test draws statements with nested brackets, footnotes, suppliers' marks and warnings, and compares the command's label, exit code and number of reports with a model's. Rule 7, that an allergen is found in the singular and in the plural, is tested on drawn tables against a model. Refusing a word that a hyphen splits, or a list with no commas, is only tested. Reading the options, the files and a recipe's lines, keeping to the goods folder, and going through a batch, are too. Another test draws recipes, and compares their labels, exit codes and numbers of reports with a model's. Drawn statements and recipes are both tried with and without `--capitals`.
+The proofs don't say that a sound statement gets a label. A test draws statements with nested brackets, footnotes, suppliers' marks and warnings, and compares the command's label, exit code and number of reports with a model's. Rule 7, that an allergen is found in the singular and in the plural, is tested on drawn tables against a model. Reading across hyphens and blank lines is tested on drawn tables and wording, against a model that tries every reading. Refusing any other word that a hyphen splits, or a list with no commas, is only tested. Reading the options, the files and a recipe's lines, keeping to the goods folder, and going through a batch, are too. Another test draws recipes, and compares their labels, exit codes and numbers of reports with a model's. Drawn statements and recipes are both tried with and without `--capitals`.
 
 Indexes, arithmetic and a few helpers' `require` lines are checked at run time, and the proofs don't cover a run that one of those stops.

@@ -7,6 +7,7 @@ pub type Review =
   | unknown_markup(at: Position)
   | split_word(at: Position)
   | split_by_hyphen(at: Position, allergen: Text)
+  | split_by_blank_line(before: Position, allergen: Text)
   | unseparated_lines(at: Position)
   | no_ingredients
   | unclosed_bracket(at: Position)
@@ -28,6 +29,8 @@ pub fn Review.message(self) -> Text {
     :unknown_markup(at) => "the markup at {at} isn't a known emphasis mark"
     :split_word(at) => "the hyphen at {at} may split a word in two"
     :split_by_hyphen(at, allergen) => "the hyphen at {at} may hide {allergen}"
+    :split_by_blank_line(before, allergen) =>
+      "the blank line or page break before {before} may hide {allergen}"
     :unseparated_lines(at) => "there are no commas to show whether {at} starts a new ingredient"
     :no_ingredients => "the statement has no ingredients"
     :unclosed_bracket(at) => "the bracket at {at} is never closed"

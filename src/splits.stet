@@ -1,22 +1,25 @@
-// Looks for an allergen's phrase that matching misses because a hyphen splits it.
+// Looks for an allergen's phrase that matching misses because a hyphen or a blank line splits it.
 import ./allergens { Table }
 import ./matching
 import ./review { Review }
 import ./sections { Section }
 import ./source { Position }
+import ./tokens { Token }
 
 // No phrase has this key, so none reaches from one section into the next.
 const section_end = "\n"
 
-// A token other than a hyphen, by the index of its key, and any hyphen that's just before it.
-data Piece { at: Int, cut: Position? }
+type Cut = hyphen(Position) | blank_line(before: Position)
+
+// A token other than a hyphen, by the index of its key, and any cut that's just before it.
+data Piece { at: Int, cut: Cut? }
 
 // The whole statement. Its keys are those that matching compares.
 data Wording { keys: List<Text>, pieces: List<Piece> }
 
 // Fails if reading across any cuts finds an allergen that those words don't otherwise have.
 pub fn check(found: [Section], listed: Table) {
-  if not found.any(section => section.tokens.any(token => token.key == "-")) { return }
+  if not found.any(section => section.tokens.any(token => cut_at(token) is not none)) { return }
   wording = Wording(found)
   var last_cut = 0
   for at, piece in wording.pieces {
@@ -29,18 +32,19 @@ pub fn check(found: [Section], listed: Table) {
   }
 }
 
+fn cut_at(token: Token) -> Cut? {
+  if token.key == "-" { return :hyphen(token.position) }
+  if token.gap is :blank_line { :blank_line(token.position) } else { none }
+}
+
 fn Wording.new(found: [Section]) -> Wording {
-  var keys = List<Text>(), pieces = List<Piece>(), cut: Position? = none
+  var keys = List<Text>(), pieces = List<Piece>(), cut: Cut? = none
   for section in found {
     compared = allergens.compared_positions(section.tokens)
     first_key = keys.size
     for at, token in section.tokens {
-      if token.key == "-" {
-        cut = token.position
-      } else {
-        pieces.push(Piece { at: keys.size, cut: cut.take() })
-      }
-
+      if cut is not some(:hyphen(_)) { cut = cut_at(token) }
+      if token.key != "-" { pieces.push(Piece { at: keys.size, cut: cut.take() }) }
       if compared.get(keys.size - first_key) == at { keys.push(token.key) }
     }
 
@@ -72,8 +76,11 @@ fn Wording.check_phrase(self, run: [Piece], phrase: [Text], listed: Table) {
   had = matching.allergens_between(before, @keys[start..end], after, listed)
   for name in matching.allergens_of_phrase(before, phrase, after, listed) {
     if had.any(own => allergens.caseless(own) == allergens.caseless(name)) { continue }
-    cut = run[1..].filter_map(piece => piece.cut)[0]
-    fail Review.split_by_hyphen(cut, name)
+    cuts = run[1..].filter_map(piece => piece.cut)
+    match cuts.first_where(cut => cut is :blank_line(_)) else cuts[0] {
+      :hyphen(at) => fail Review.split_by_hyphen(at, name)
+      :blank_line(at) => fail Review.split_by_blank_line(at, name)
+    }
   }
 }
 
@@ -83,7 +90,7 @@ fn Wording.can_be_read_as(self, run: [Piece], phrase: [Text]) -> Bool {
   words = phrase.filter(key => key != "-")
   var word = "", done = 0
   for piece in run {
-    if not word.is_empty() and piece.cut is none { return false }
+    if not word.is_empty() and piece.cut is not some(:hyphen(_)) { return false }
     word.add(@keys[piece.at])
     if words.get(done) == word {
       word.clear()

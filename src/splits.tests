@@ -29,6 +29,12 @@ test "a phrase may be of any length, and have any number of hyphens" {
   expect outcome("non-hy- dro-lysed-vege - table pro-teins") == "the hyphen at 1:7 may hide soy"
 }
 
+test "a phrase is read across blank lines and hyphens together, even out of a warning" {
+  expect outcome(each("hydro-lysed-vegetable\n\nprotein", "Oil. May contain sulphur\n\ndioxide"))
+    .starts_with("the blank line or page break before 3:1 may hide ")
+  expect outcome("ground -\n\nnut") == "the hyphen at 1:8 may hide peanut"
+}
+
 test "words that have the allergen either way get a label" {
   expect outcome(
     each("hazel-nuts", "brazil - nut", "butter- milk", "peanut - butter", "soy-sauce", "E-220")
@@ -53,6 +59,7 @@ table Joint | text: Str {
   space     | " "
   hyphen    | "-"
   dash      | " - "
+  blank     | "\n\n"
 }
 
 type Written = List<(Joint, Word)> where 2 <= it.size <= 6
@@ -77,7 +84,7 @@ fn longest_at(words: [Text], at: Int, rows: Map<Text, Heading>) -> List<(Heading
 }
 
 fn words_in(text: Str) -> List<Text> {
-  text.replace(" - ", " | ").replace("-", " ").words().map(word => "{word}")
+  text.replace(" - ", " | ").replace("\n\n", " | ").replace("-", " ").words().map(word => "{word}")
 }
 
 fn hides_allergen(
@@ -95,7 +102,7 @@ fn hides_allergen(
   }
 
   for (joint, word) in written[start + 1..end] {
-    gaps: List<Text> = if joint is :space { [" "] } else { [" ", ""] }
+    gaps: List<Text> = if joint is :space | :blank { [" "] } else { [" ", ""] }
     readings = readings.flat_map(reading => gaps.map(gap => "{reading}{gap}{word.name}"))
   }
 
