@@ -701,3 +701,35 @@ test "a blank line or a page break that hides an allergen goes for review" with 
     "the blank line or page break before 3:1 may hide sulfite",
   )
 }
+
+test "a unit after a weight makes a bad line, but a name that's like one doesn't" with scenarios {
+  files = [
+    ("goods/ham.txt", "Pork, salt.\n"),
+    ("a.txt", "50 Ham\n1 kg Potatoes\n"),
+    ("b.txt", "10 g Ham: ham.txt\n"),
+    ("c.txt", "2 OZ. Butter\n"),
+    ("d.txt", "30 Gram flour\n80 Pound cake\n5 L-cysteine\n"),
+  ]
+  reason = "expected \"GRAMS NAME\" or \"GRAMS NAME: FILE\", where a weight is 1 or more whole grams with no unit"
+  expect run_with_files(pantry_table, files, "--goods goods a.txt b.txt c.txt d.txt", "")
+    == CommandResult {
+      exit_code: 2,
+      stdout: """
+        ==> a.txt <==
+
+        ==> b.txt <==
+
+        ==> c.txt <==
+
+        ==> d.txt <==
+        Pound cake, Gram flour, L-cysteine.
+
+        """,
+      stderr: """
+        deli-label: a.txt: line 2: {reason}
+        deli-label: b.txt: line 1: {reason}
+        deli-label: c.txt: line 1: {reason}
+
+        """,
+    }
+}
