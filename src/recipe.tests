@@ -24,3 +24,16 @@ test "bytes that aren't UTF-8 make a bad line, unless it's a comment" {
   latin: List<u8> = ['C', 'r', 0xe8, 'm', 'e']
   expect lines(concat(["# ", latin, "\n5 ", latin])) == [Line { number: 2, entry: none }]
 }
+
+test "no unit is taken for the start of a name, however it's written" {
+  unit = each("g", "grams", "kg", "ml", "l", "oz", "lb", "lbs")
+  written = each("{unit}", unit.upper_ascii(), "{unit[..1].upper_ascii()}{unit[1..]}")
+  space = each(" ", "\t", "\u{a0}")
+  rest = each("", ":ham.txt", "{space}Ham", "{space}Ham: ham.txt")
+  expect lines("2{space}{written}{each("", ".")}{rest}") == [Line { number: 1, entry: none }]
+}
+
+test "a name may begin with a unit's letters, or have one later" {
+  name = each("Gram flour", "Pound cake", "L-cysteine", "L.casei", "Lamb", "G&T jelly", "Ham 5 g")
+  expect lines("2 {name}: g") == [Line { number: 1, entry: Entry { grams: 2, name, file: "g" } }]
+}
