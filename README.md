@@ -61,6 +61,8 @@ With `--goods FOLDER`, each file, or standard input, is a recipe, and gets one l
 
 Each line is a part: its weight in whole grams, its name, and optionally a colon and its statement's file inside the folder. Blank lines and lines that start with # are skipped.
 
+A weight has no unit. So a line is bad if its name's first word is g, grams, kg, ml, l, oz, lb or lbs, in any capitals, with or without a full stop. That word runs to white space or the name's end, so "Gram flour", "Pound cake" and "L-cysteine" are names. So is "kilo Potatoes", since no other unit is known.
+
     $ tmp/main --allergens sample/allergens.txt --goods sample/goods sample/sandwich.txt
     Bread (<b>WHEAT</b> flour, water), Ham (Pork,
     salt), Lettuce, <b>Butter</b>.

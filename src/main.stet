@@ -190,7 +190,7 @@ fn add_part(
 
   entry = line else {
     complain(
-      "deli-label: {place}: expected \"GRAMS NAME\" or \"GRAMS NAME: FILE\", with 1 or more whole grams"
+      "deli-label: {place}: expected \"GRAMS NAME\" or \"GRAMS NAME: FILE\", where a weight is 1 or more whole grams with no unit"
     )
     return :failed
   }

@@ -404,7 +404,7 @@ test "a batch of recipes carries on past a bad one" with scenarios {
 
       """,
     stderr: """
-      deli-label: a.txt: line 2: expected "GRAMS NAME" or "GRAMS NAME: FILE", with 1 or more whole grams
+      deli-label: a.txt: line 2: expected "GRAMS NAME" or "GRAMS NAME: FILE", where a weight is 1 or more whole grams with no unit
       deli-label: b.txt: line 1: goods/../table.txt: it isn't a path inside the folder
 
       """,

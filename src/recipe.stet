@@ -2,6 +2,8 @@
 import unicode
 import ./source
 
+const units: List<Text> = ["g", "grams", "kg", "ml", "l", "oz", "lb", "lbs"]
+
 pub type Grams = Int where it >= 1
 
 pub data Entry { grams: Grams, name: Text, file: Text? }
@@ -29,5 +31,12 @@ fn parse_entry(line: Str) -> Entry? {
   (before_colon, after_colon) = rest.cut(':')
   name = unicode.trim(before_colon)
   file = after_colon.map(written => unicode.trim(written))
-  if name.is_empty() or file == "" { none } else { Entry { grams, name, file } }
+  if name.is_empty() or starts_with_unit(name) or file == "" { return none }
+  Entry { grams, name, file }
+}
+
+// "1 kg Potatoes" isn't one gram of "kg Potatoes".
+fn starts_with_unit(name: Str) -> Bool {
+  (word, _) = unicode.split_prefix_where(name, c => not c.is_space())
+  units.has(word.trim_suffix(".").lower_ascii())
 }
