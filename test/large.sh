@@ -32,7 +32,17 @@ repeat 30000 'Salt, oil may be old. May have come into contact with MILK. ' > se
 expect_whole sentences 80
 [ "$(wc -l < label)" -eq 60000 ]
 
-# A dish of those statements, and of many small parts that each have a warning of their own.
+# Hyphens and blank lines are read across, and only the very last one hides an allergen.
+{ repeat 200000 'a-'; repeat 30000 'oil, cocoa-butter, MILK\n\n'; } > cuts
+expect_whole cuts 32
+printf 'oil, E\n\n19999' >> cuts
+code=0
+"$PROGRAM" -a table cuts > label 2> reports || code=$?
+[ "$code" -eq 3 ]
+[ ! -s label ]
+grep -qF 'before 60003:1 may hide additive' reports
+
+# A dish of the other statements, and of many small parts that each have a warning of their own.
 mkdir goods
 mv long deep warnings sentences goods
 { printf 'Salt. Contains milk'; repeat 100000 ', milk and additives'; } > goods/declared
