@@ -1,5 +1,8 @@
 # Notes
 
+## Open questions
+- Should a hyphen that's written in the table also find wording that has none? Today "ground-nut" there finds "ground nut" but not "groundnut", and "sulphur - dioxide" doesn't find "sulphur dioxide". Rule 12 is taken to be about a supplier's hyphens, since every other label was to stay as it is.
+
 ## Rules that must always hold
 1. No ingredient is dropped, changed or reordered. A label that can't hold them all goes for review.
 2. No line is wider than the label, and there are no more lines than it holds.

@@ -96,6 +96,7 @@ Each of these can give a wrong label with exit code 0, so read a new label befor
 
 - **A warning in wording that the program doesn't know stays with the ingredients, and isn't reported.** "Pork, salt. Could have touched NUTS." comes out as one line.
 - **An exception reaches across a line break,** since suppliers wrap their text. If "Sugar, cocoa" and "butter, salt." are two lines that lack a comma between them, they're read as cocoa butter, and the butter isn't marked.
+- **A hyphen in the table doesn't cover every spelling.** "ground-nut" there doesn't find "groundnut", and "sulphur - dioxide" doesn't find "sulphur dioxide", so list those too.
 - **A warning needn't end with a full stop,** so it can end in the wrong place. If the line "May contain NUTS," is followed by "sugar, water.", those ingredients are printed as part of the warning. If "May contain NUTS" is followed by a blank line and "EGG", the egg is printed as an ingredient.
 - **An ingredient in a warning's brackets can be taken for part of the warning,** if they have no semicolon and either have no comma or begin with "may", or if a full stop comes before them. In "pesto (made in our kitchen from basil and CASHEWS)." and "chocolate (may contain NUTS, sugar, MILK).", every food in the brackets is printed with the warning, and is left off a dish's "Contains:" line.
 - **A dish's "Contains:" line counts every mention outside a warning.** Even "Free from nuts" puts nuts on it, and so does a warning in wording that the program doesn't know.
@@ -136,6 +137,6 @@ The rules above hold of the wording before its case is changed, and rule 2 holds
 
 ## What else is only tested
 
-The proofs don't say that a sound statement gets a label. A test draws statements with nested brackets, footnotes, suppliers' marks and warnings, and compares the command's label, exit code and number of reports with a model's. Rule 7, that an allergen is found in the singular and in the plural, is tested on drawn tables against a model. Reading across hyphens and blank lines is tested on drawn tables and wording, against a model that tries every reading. Refusing any other word that a hyphen splits, or a list with no commas, is only tested. Reading the options, the files and a recipe's lines, keeping to the goods folder, and going through a batch, are too. Another test draws recipes, and compares their labels, exit codes and numbers of reports with a model's. Drawn statements and recipes are both tried with and without `--capitals`.
+The proofs don't say that a sound statement gets a label. A test draws statements with nested brackets, footnotes, suppliers' marks and warnings, and compares the command's label, exit code and number of reports with a model's. Rule 7, that an allergen is found in the singular and in the plural, is tested on drawn tables against a model. Rule 12, that a hyphen or a break never hides an allergen, is tested on drawn tables and wording, against a model that tries every reading. Refusing any other word that a hyphen splits, or a list with no commas, is only tested. Reading the options, the files and a recipe's lines, keeping to the goods folder, and going through a batch, are too. Another test draws recipes, and compares their labels, exit codes and numbers of reports with a model's. Drawn statements and recipes are both tried with and without `--capitals`.
 
 Indexes, arithmetic and a few helpers' `require` lines are checked at run time, and the proofs don't cover a run that one of those stops.

@@ -1,5 +1,7 @@
 # Reviews
 
+These have since been fixed: bugs 1, 2 and 3 of the first review, its finding about a unit in a recipe, and bug 1 of the second. The rest still stand.
+
 ## 2027-01-08, at b6972b7
 
 I read the code and its claims, and ran the built program on about 90 statements, tables and recipes written by hand, with most statements tried both alone and in a dish. I also tried links, repeated and unreadable files, a label piped back in, and statements of up to 1 MB, none of which took 2 s. 80,000 random statements, alone and in a dish, with and without `--capitals`, gave no panic, lost food, overlong line or `<b>` on a label in capitals.
