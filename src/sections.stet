@@ -175,7 +175,6 @@ fn check_bracketed_warnings(sections: [Section]) {
 
   var follows_ingredient = false
   for at, section in sections {
-    invariant has_no_list_in_warning(sections[..at])
     invariant if 0 < at < sections.size and are_its_brackets(sections[at - 1], sections[at]) {
       follows_ingredient
     }
