@@ -2,6 +2,7 @@
 
 ## Open questions
 - Should a hyphen that's written in the table also find wording that has none? Today "ground-nut" there finds "ground nut" but not "groundnut", and "sulphur - dioxide" doesn't find "sulphur dioxide". Rule 12 is taken to be about a supplier's hyphens, since every other label was to stay as it is.
+- Should rule 12 cover an invisible soft hyphen before a space, as in "al monds"? Today that's unmarked. It's one of the reviews' other findings, which were to be left.
 
 ## Rules that must always hold
 1. No ingredient is dropped, changed or reordered. A label that can't hold them all goes for review.

@@ -97,6 +97,7 @@ Each of these can give a wrong label with exit code 0, so read a new label befor
 - **A warning in wording that the program doesn't know stays with the ingredients, and isn't reported.** "Pork, salt. Could have touched NUTS." comes out as one line.
 - **An exception reaches across a line break,** since suppliers wrap their text. If "Sugar, cocoa" and "butter, salt." are two lines that lack a comma between them, they're read as cocoa butter, and the butter isn't marked.
 - **A hyphen in the table doesn't cover every spelling.** "ground-nut" there doesn't find "groundnut", and "sulphur - dioxide" doesn't find "sulphur dioxide", so list those too.
+- **A soft hyphen is invisible unless it ends a line,** so it isn't read across. With one before its space, "al monds" is two words, and isn't marked.
 - **A warning needn't end with a full stop,** so it can end in the wrong place. If the line "May contain NUTS," is followed by "sugar, water.", those ingredients are printed as part of the warning. If "May contain NUTS" is followed by a blank line and "EGG", the egg is printed as an ingredient.
 - **An ingredient in a warning's brackets can be taken for part of the warning,** if they have no semicolon and either have no comma or begin with "may", or if a full stop comes before them. In "pesto (made in our kitchen from basil and CASHEWS)." and "chocolate (may contain NUTS, sugar, MILK).", every food in the brackets is printed with the warning, and is left off a dish's "Contains:" line.
 - **A dish's "Contains:" line counts every mention outside a warning.** Even "Free from nuts" puts nuts on it, and so does a warning in wording that the program doesn't know.

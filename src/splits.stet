@@ -1,4 +1,5 @@
 // Looks for an allergen's phrase that matching misses because a hyphen or a blank line splits it.
+import unicode
 import ./allergens { Table }
 import ./matching
 import ./review { Review }
@@ -33,8 +34,14 @@ pub fn check(found: [Section], listed: Table) {
 }
 
 fn cut_at(token: Token) -> Cut? {
-  if token.key == "-" { return :hyphen(token.position) }
+  if is_hyphen(token) { return :hyphen(token.position) }
   if token.gap is :blank_line { :blank_line(token.position) } else { none }
+}
+
+// Only the usual dashes have a hyphen's key, but a rare one such as ― splits a word just as well.
+fn is_hyphen(token: Token) -> Bool {
+  token.kind is :symbol
+    and token.key.chars.any(c => c == '\u{2043}' or unicode.category(c) is :dash_punctuation)
 }
 
 fn Wording.new(found: [Section]) -> Wording {
@@ -44,7 +51,7 @@ fn Wording.new(found: [Section]) -> Wording {
     first_key = keys.size
     for at, token in section.tokens {
       if cut is not some(:hyphen(_)) { cut = cut_at(token) }
-      if token.key != "-" { pieces.push(Piece { at: keys.size, cut: cut.take() }) }
+      if not is_hyphen(token) { pieces.push(Piece { at: keys.size, cut: cut.take() }) }
       if compared.get(keys.size - first_key) == at { keys.push(token.key) }
     }
 

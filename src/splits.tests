@@ -1,3 +1,4 @@
+import unicode
 import ./tokens
 
 const table_text = """
@@ -134,4 +135,13 @@ test "agrees with trying every reading of every run of words" (
   }
 
   expect (outcome_with(spelled(written), allergens.parse(text)) != "label") == is_hidden
+}
+
+test "every kind of dash is read across" {
+  listed = allergens.parse(table_text)
+  for code in 0..0x10000 {
+    c = Char.of(u32(code)) else continue
+    if unicode.category(c) is not :dash_punctuation and c is not '−' | '⁃' { continue }
+    expect outcome_with("ground{c}nut", listed) == "the hyphen at 1:7 may hide peanut"
+  }
 }
