@@ -1,5 +1,6 @@
+import ./brackets
 import ./label { Room }
-import ./samples { table_text }
+import ./samples { sample_table, table_text }
 
 // Each part is its weight, its name and its statement, which is empty if it has none.
 fn label_for(written: [(Grams, Str, Str)], rows: Str = table_text) -> Text {
@@ -71,4 +72,31 @@ test "a name is read like a statement, and can't have a warning" {
   expect label_for([(1, name, "")]) fails :warning_in_name
   expect label_for([(1, "Dip (hot", "")]) fails :unclosed_bracket(_)
   expect label_for([(1, "May contain nuts", "")]) fails :no_ingredients
+}
+
+table Scrap   | text: Str {
+  stop        | ". "
+  comma       | ","
+  colon       | ":"
+  line_break  | "\n"
+  blank_line  | "\n\n"
+  open        | "("
+  close       | ")"
+  pair        | "()"
+  star        | "*"
+  declaration | ". Contains egg. "
+  own_line    | "\nContains: egg"
+  warning     | " May contain soy. "
+}
+
+// Puts signs and words into a valid statement, wherever they fall.
+test "a damaged statement keeps to its own brackets, or gets no label" (edits: List<(u8, Scrap)>) {
+  var text = "Ingredients: egg (2% [nut]), salt. Contains: MILK and soy.\n\nOil (may contain nuts)."
+  for (position, scrap) in edits { text.insert(Int(position) % (text.size + 1), scrap.text) }
+  listed = sample_table()
+  goods = Goods(statement.parse(text, listed), listed) catch _ { return }
+  expect brackets.depths(goods.bracketed.map(word => word.token)).size > 0
+  part = Part { grams: 1, name: parse_name("Ham", listed), goods }
+  printed = label.text(wording([part], listed), Room { width: 10_000, lines: none })
+  expect printed.starts_with("Ham (") and printed.lines()[0].ends_with(").")
 }

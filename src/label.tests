@@ -1,3 +1,5 @@
+import tasks
+import ./emphasis
 import ./samples { sample_table }
 
 fn label_for(wording: Str, width: Count, lines: Count? = none) -> Text {
@@ -54,4 +56,19 @@ test "the printed label has every ingredient and allergen, and fits" (
   lines = label.count("\n")
   expect label_for(wording, width, lines) == label
   expect label_for(wording, width, lines - 1) fails :too_long(_, _)
+}
+
+// Changes bytes of a valid statement, or truncates it.
+test "damaged input doesn't crash or hang the program" (changes: List<(u16, u8?)>) {
+  var input = copy "Ingredients: <b>egg</b> (2,5% [e.g. **nut**-oil]), MILK*.\n\n(May contain: soy.) Made in a plant".bytes
+  for (position, new_byte) in changes {
+    index = Int(position) % input.size
+    if new_byte is some(byte) { input[index] = byte } else { input.truncate(index + 1) }
+  }
+
+  tasks.isolated(limits: tasks.Limits { cpu: :total(1s), memory: 1 << 28 }, () => {
+    paragraphs = statement.parse(input, sample_table()) catch _ { return }
+    _ = emphasis.disagreements(paragraphs)
+    _ = text(paragraphs, Room { width: 20, lines: none }) catch _ { return }
+  })
 }

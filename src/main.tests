@@ -1,9 +1,8 @@
 // These tests run the real main on a simulated machine.
-import tasks
 import server/scenarios { CommandResult, run_command, start_command }
 import ./kitchens
-import ./samples { sample_table, table_text }
-import ./suppliers { Part }
+import ./samples { table_text }
+import ./suppliers { Parts }
 
 fn with_tool(scene: fn()) {
   files = [("table", table_text), ("bar", "Cocoa butter, MILK (20%). May contain NUTS.\n")]
@@ -109,7 +108,6 @@ test "a bad file or option exits with 2" with scenarios {
   })
 }
 
-type Parts = List<Part> where 1 <= it.size <= 3
 type Width = Int where 8 <= it <= 60
 
 test "a drawn statement gets exactly its label, and a report for each disagreement" (
@@ -125,32 +123,6 @@ test "a drawn statement gets exactly its label, and a report for each disagreeme
       expect ran.stderr.count("by the supplier") == draft.misemphasized
       expect ran.exit_code == if expected is none { 3 } else { min(draft.misemphasized, 1) }
     }
-  })
-}
-
-test "a drawn statement gets no label once any of its brackets is lost" (parts: Parts) {
-  text = suppliers.draft_of(parts).statement
-  listed = sample_table()
-  for at, byte in text.bytes {
-    if not "()[]\{}".has(byte) { continue }
-    expect statement.parse(text[..at] + text[at + 1..], listed) fails :unclosed_bracket(_)
-      | :unopened_bracket(_)
-      | :mismatched_bracket(_, _)
-  }
-}
-
-// Changes bytes of a valid statement, or truncates it.
-test "damaged input doesn't crash or hang the program" (changes: List<(u16, u8?)>) {
-  var input = copy "Ingredients: <b>egg</b> (2,5% [e.g. **nut**-oil]), MILK*.\n\n(May contain: soy.) Made in a plant".bytes
-  for (position, new_byte) in changes {
-    index = Int(position) % input.size
-    if new_byte is some(byte) { input[index] = byte } else { input.truncate(index + 1) }
-  }
-
-  tasks.isolated(limits: tasks.Limits { cpu: :total(1s), memory: 1 << 28 }, () => {
-    paragraphs = statement.parse(input, sample_table()) catch _ { return }
-    _ = emphasis.disagreements(paragraphs)
-    _ = label.text(paragraphs, Room { width: 20, lines: none }) catch _ { return }
   })
 }
 
@@ -471,33 +443,6 @@ test "a drawn recipe gets exactly its label, and a report for each disagreement"
       expect ran.exit_code == if expected is none { 3 } else { min(reports, 1) }
     }
   })
-}
-
-// Puts signs and words into a valid statement, wherever they fall.
-test "a damaged statement keeps to its own brackets, or gets no label" (edits: List<(u8, Scrap)>) {
-  var text = "Ingredients: egg (2% [nut]), salt. Contains: MILK and soy.\n\nOil (may contain nuts)."
-  for (position, scrap) in edits { text.insert(Int(position) % (text.size + 1), scrap.text) }
-  listed = sample_table()
-  goods = Goods(statement.parse(text, listed), listed) catch _ { return }
-  expect brackets.depths(goods.bracketed.map(word => word.token)).size > 0
-  part = dish.Part { grams: 1, name: dish.parse_name("Ham", listed), goods }
-  printed = label.text(dish.wording([part], listed), Room { width: 10_000, lines: none })
-  expect printed.starts_with("Ham (") and printed.lines()[0].ends_with(").")
-}
-
-table Scrap   | text: Str {
-  stop        | ". "
-  comma       | ","
-  colon       | ":"
-  line_break  | "\n"
-  blank_line  | "\n\n"
-  open        | "("
-  close       | ")"
-  pair        | "()"
-  star        | "*"
-  declaration | ". Contains egg. "
-  own_line    | "\nContains: egg"
-  warning     | " May contain soy. "
 }
 
 test "even free from an allergen counts, as README.md says" with scenarios {

@@ -1,6 +1,7 @@
 import unicode
 import ./samples { sample_table }
 import ./source { Position }
+import ./suppliers { Parts }
 
 fn allergens_by_role(bytes: [u8]) -> Text {
   paragraphs = parse(bytes, sample_table())
@@ -130,6 +131,17 @@ test "wherever a hyphen splits an allergen, it's found or the statement goes for
 test "a hyphen between two words gets a label" {
   expect allergens_by_role("Icing- sun-dried figs - cocoa-butter, oil (2-20%), E-220")
     == "ingredients: E220"
+}
+
+test "a drawn statement gets no label once any of its brackets is lost" (parts: Parts) {
+  text = suppliers.draft_of(parts).statement
+  listed = sample_table()
+  for at, byte in text.bytes {
+    if not "()[]\{}".has(byte) { continue }
+    expect parse(text[..at] + text[at + 1..], listed) fails :unclosed_bracket(_)
+      | :unopened_bracket(_)
+      | :mismatched_bracket(_, _)
+  }
 }
 
 test "an unbalanced bracket of a rarer shape goes for review" {
