@@ -44,6 +44,7 @@ pub type Link = comma | new_line | open(Bracket) | close
 
 pub data Part { first: Mention, others: List<(Link, Mention)>, trace_of: Mention? }
 pub type Parts = List<Part> where 1 <= it.size <= 3
+pub type Width = Int where 8 <= it <= 60
 
 // `paragraphs` has the wording that has to start on a new line, with tildes as in Food.
 pub data Draft { statement: Text = "", paragraphs: List<Text> = [], misemphasized: Int = 0 }
