@@ -6,17 +6,17 @@ const store_table = """
   # Allergens (ours)
   milk: butter, buttermilk, cheese, crème fraîche, parmesan, whey
   egg: mayonnaise
-  wheat: soy sauce
+  wheat: grieß, soy sauce
   soy: soy sauce, soya
   Tree Nuts: nut, almond, almond milk, cashew, hazelnut
   peanut: groundnut, peanut butter
   sesame: tahini
   mustard:
-  sulfite: sulphur dioxide, E150d
+  sulfite: sulphur dioxide, E150d, E220
   fish:
   shellfish:
   MILK: cream
-  except: cocoa butter, butter (cocoa)
+  except: cocoa butter, butter (cocoa), butter bean
   """
 
 // Runs the command on a new machine that has these files, with `rows` as its table.

@@ -40,6 +40,19 @@ test "with --capitals, only allergens are in capitals, whoever wrote the word" w
   }
 }
 
+test "with --capitals, an acronym loses its capitals, and ß is wrapped as SS" with scenarios {
+  expect run("--capitals -w 20", "Cocoa BUTTER, <b>grieß</b>, EDTA, vitamin A.\n")
+    == CommandResult {
+      exit_code: 1,
+      stdout: "Cocoa butter,\nGRIESS, edta,\nvitamin A.\n",
+      stderr: """
+        stdin:1:7: "BUTTER" is emphasized by the supplier, but is an exception in the table
+        stdin:1:29: "EDTA" is emphasized by the supplier, but is not in the table
+
+        """,
+    }
+}
+
 test "--capitals covers a dish's names, Contains line and warnings" with scenarios {
   files = [
     ("goods/ham.txt", "Pork, salt.\n"),

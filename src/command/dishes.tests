@@ -245,3 +245,24 @@ test "a batch of recipes carries on past a bad one" with scenarios {
       """,
   }
 }
+
+test "a batch of recipes carries on past one that needs review" with scenarios {
+  files = [
+    ("a.txt", "20 Dip (may contain nuts)\n"),
+    ("b.txt", "10 Cream\n90 Pilaf: pilaf.txt\n"),
+    ("goods/pilaf.txt", "Rice, herbs etc. May contain NUTS.\n"),
+  ]
+  expect run("--goods goods a.txt b.txt", files: files) == CommandResult {
+    exit_code: 3,
+    stdout: """
+      ==> a.txt <==
+
+      ==> b.txt <==
+      Pilaf (Rice, herbs etc), <b>Cream</b>.
+      Contains: <b>milk</b>.
+      May contain <b>NUTS</b>.
+
+      """,
+    stderr: "a.txt: line 1: the name \"Dip (may contain nuts)\": needs review: a part's name can't have a warning\n",
+  }
+}

@@ -27,6 +27,20 @@ test "paired asterisks are emphasis, and so are capitals beside a sentence in sm
   expect ran.stdout == stdout and ran.stderr.count("is emphasized by the supplier") == reports
 }
 
+test "the longest phrase is marked, and a footnote's asterisks stay" with scenarios {
+  input = "Sugar*, **peanut butter** bean dip, butter beans, cocoa, __butter__. *Organic.\n"
+  stdout = "Sugar*, <b>peanut butter</b> bean dip, butter beans, cocoa, <b>butter</b>. *Organic.\n"
+  expect run("-w 80", input) == CommandResult { stdout }
+}
+
+test "capitals aren't emphasis if all the ingredients are in them" with scenarios {
+  expect run("", "SUGAR, CREAM, COCOA BUTTER.\n") == CommandResult {
+    exit_code: 1,
+    stdout: "SUGAR, <b>CREAM</b>, COCOA BUTTER.\n",
+    stderr: "stdin:1:8: \"CREAM\" is not emphasized by the supplier, but is MILK in the table\n",
+  }
+}
+
 test "a warning that begins with may have or might be gets its own line" with scenarios {
   (input, stdout) = each(
     (

@@ -33,10 +33,12 @@ test "an exception covers its singular, and can undo an allergen's" with scenari
 }
 
 test "a table that contradicts itself is refused" with scenarios {
-  expect run("", "Rice, salt.\n", rows: "milk: whey\nexcept: whey") == CommandResult {
-    exit_code: 2,
-    stderr: "deli-label: table.txt: line 2: \"whey\" is both an allergen and an exception\n",
-  }
+  (allergen, exception) = each(("whey", "whey"), ("butter", "BUTTER"))
+  expect run("", "Rice, salt.\n", rows: "milk: {allergen}\nexcept: {exception}\n")
+    == CommandResult {
+      exit_code: 2,
+      stderr: "deli-label: table.txt: line 2: \"{exception}\" is both an allergen and an exception\n",
+    }
 }
 
 test "a table with a list in brackets, or a numbered row, is refused" with scenarios {
