@@ -5,9 +5,9 @@ pub type Review =
   | not_utf8
   | unprintable(at: Position)
   | unknown_markup(at: Position)
-  | split_word(at: Position)
-  | split_by_hyphen(at: Position, allergen: Text)
-  | split_by_blank_line(before: Position, allergen: Text)
+  | hyphen_in_word(at: Position)
+  | hyphen_hides_allergen(at: Position, allergen: Text)
+  | blank_line_hides_allergen(before: Position, allergen: Text)
   | unseparated_lines(at: Position)
   | no_ingredients
   | unclosed_bracket(at: Position)
@@ -27,9 +27,9 @@ pub fn Review.message(self) -> Text {
     :not_utf8 => "the statement isn't UTF-8 text"
     :unprintable(at) => "the character at {at} can't be printed"
     :unknown_markup(at) => "the markup at {at} isn't a known emphasis mark"
-    :split_word(at) => "the hyphen at {at} may split a word in two"
-    :split_by_hyphen(at, allergen) => "the hyphen at {at} may hide {allergen}"
-    :split_by_blank_line(before, allergen) =>
+    :hyphen_in_word(at) => "the hyphen at {at} may split a word in two"
+    :hyphen_hides_allergen(at, allergen) => "the hyphen at {at} may hide {allergen}"
+    :blank_line_hides_allergen(before, allergen) =>
       "the blank line or page break before {before} may hide {allergen}"
     :unseparated_lines(at) => "there are no commas to show whether {at} starts a new ingredient"
     :no_ingredients => "the statement has no ingredients"

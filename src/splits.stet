@@ -1,11 +1,50 @@
-// Looks for an allergen's phrase that matching misses because a hyphen or a blank line splits it.
+// Sends a statement for review if a hyphen or a blank line may split a word or a phrase, which
+// matching would then miss.
 import unicode
 import ./allergens { Table }
-import ./matching
+import ./matching { Judged }
 import ./review { Review }
 import ./sections { Section }
 import ./source { Position }
 import ./tokens { Token }
+
+// The hyphen and the usual dashes, which all have its key.
+fn is_usual_dash(token: Token) -> Bool { token.key == "-" }
+
+// A rare dash, such as ―, is only a reason for review if it hides an allergen.
+fn is_any_dash(token: Token) -> Bool {
+  token.kind is :symbol
+    and token.key.chars.any(c => c == '\u{2043}' or unicode.category(c) is :dash_punctuation)
+}
+
+// Fails if a word is hyphenated across two lines, whatever the table has.
+pub fn check_line_ends(run: [Token]) {
+  for at in 2..run.size {
+    hyphen = run[at - 1]
+    ends_word = is_usual_dash(hyphen) and hyphen.gap is :touching and run[at - 2].kind is :word
+    starts_line = run[at].gap is :line_break | :blank_line
+    if ends_word and starts_line and run[at].kind is :word | :number and run[at].key != "and" {
+      fail Review.hyphen_in_word(hyphen.position)
+    }
+  }
+}
+
+// Pasted text keeps such a hyphen but may lose the line break, as in "al- monds" or "E- 220". This
+// fails if the halves make even one word of an allergen's phrase, as "di-oxide" does.
+pub fn check_halves(words: [Judged], listed: Table) {
+  for at in 2..words.size {
+    hyphen = words[at - 1].token
+    if not is_usual_dash(hyphen) { continue }
+    if words[at - 2].is_allergen() or words[at].is_allergen() { continue }
+    first = words[at - 2].token
+    second = words[at].token
+    is_range = first.kind is :number and words.get(at - 3)?.token.key != "e"  // as in "2-20%"
+    splits_word = not is_range and listed.allergen_words.has("{first.key}{second.key}")
+    splits_phrase = words[at].decider is none
+      and listed.phrases.get([first.key, second.key]) is some(:allergen(_))
+    if splits_word or splits_phrase { fail Review.hyphen_in_word(hyphen.position) }
+  }
+}
 
 // No phrase has this key, so none reaches from one section into the next.
 const section_end = "\n"
@@ -19,7 +58,7 @@ data Piece { at: Int, cut: Cut? }
 data Wording { keys: List<Text>, pieces: List<Piece> }
 
 // Fails if reading across any cuts finds an allergen that those words don't otherwise have.
-pub fn check(found: [Section], listed: Table) {
+pub fn check_hidden_allergens(found: [Section], listed: Table) {
   if not found.any(section => section.tokens.any(token => cut_at(token) is not none)) { return }
   wording = Wording(found)
   var last_cut = 0
@@ -34,14 +73,8 @@ pub fn check(found: [Section], listed: Table) {
 }
 
 fn cut_at(token: Token) -> Cut? {
-  if is_hyphen(token) { return :hyphen(token.position) }
+  if is_any_dash(token) { return :hyphen(token.position) }
   if token.gap is :blank_line { :blank_line(token.position) } else { none }
-}
-
-// Only the usual dashes have a hyphen's key, but a rare one such as ― splits a word just as well.
-fn is_hyphen(token: Token) -> Bool {
-  token.kind is :symbol
-    and token.key.chars.any(c => c == '\u{2043}' or unicode.category(c) is :dash_punctuation)
 }
 
 fn Wording.new(found: [Section]) -> Wording {
@@ -51,7 +84,7 @@ fn Wording.new(found: [Section]) -> Wording {
     first_key = keys.size
     for at, token in section.tokens {
       if cut is not some(:hyphen(_)) { cut = cut_at(token) }
-      if not is_hyphen(token) { pieces.push(Piece { at: keys.size, cut: cut.take() }) }
+      if not is_any_dash(token) { pieces.push(Piece { at: keys.size, cut: cut.take() }) }
       if compared.get(keys.size - first_key) == at { keys.push(token.key) }
     }
 
@@ -85,8 +118,8 @@ fn Wording.check_phrase(self, run: [Piece], phrase: [Text], listed: Table) {
     if had.any(own => allergens.caseless(own) == allergens.caseless(name)) { continue }
     cuts = run[1..].filter_map(piece => piece.cut)
     match cuts.first_where(cut => cut is :blank_line(_)) else cuts[0] {
-      :hyphen(at) => fail Review.split_by_hyphen(at, name)
-      :blank_line(at) => fail Review.split_by_blank_line(at, name)
+      :hyphen(at) => fail Review.hyphen_hides_allergen(at, name)
+      :blank_line(at) => fail Review.blank_line_hides_allergen(at, name)
     }
   }
 }

@@ -1,5 +1,70 @@
 import unicode
+import ./statement { allergens_by_role }
 import ./tokens
+
+test "a word that's split across lines goes for review" {
+  line_end =
+    each("\n", "\r\n", "\r", " \n", "\n\n", "\u{b}", "\u{c}", "\u{85}", "\u{2028}", "\u{2029}")
+  expect allergens_by_role("salt, al{each("-", "\u{ad}")}{line_end}monds") fails :hyphen_in_word(
+    Position { line: 1, column: 9 }
+  )
+  expect allergens_by_role("egg, mono-\nand diglycerides") == "ingredients: egg"
+}
+
+test "an allergen that a hyphen splits goes for review" {
+  expect allergens_by_role(
+    each("salt, al- monds", "salt, E-\n220", "salt, <b>al\u{ad}</b>\n<b>monds</b>")
+  ) fails :hyphen_in_word(_)
+}
+
+test "wherever a hyphen splits an allergen, it's found or the statement goes for review" {
+  word = each("almonds", "BUTTER", "E220", "peanut")
+  (open, close) = each(("", ""), ("<b>", "</b>"), ("**", "**"), ("", "\u{200b}"))
+  (hyphen, gap) = each(
+    ("-", ""),
+    ("-", " "),
+    (" -", "\n"),
+    ("-", "\n"),
+    ("\u{2010}", " \r\n"),
+    ("\u{ad}", ""),
+    ("\u{ad}", "\n"),
+  )
+  for at in 1..word.size {
+    split = if gap == "" {
+      "{open}{word[..at]}{hyphen}{word[at..]}{close}"
+    } else {
+      "{open}{word[..at]}{hyphen}{close}{gap}{open}{word[at..]}{close}"
+    }
+
+    found = allergens_by_role("salt, {split}") catch :hyphen_in_word(_)
+        | :hyphen_hides_allergen(_, _) {
+      continue
+    }
+
+    expect found != "ingredients: "
+  }
+}
+
+test "a hyphen between two words gets a label" {
+  expect allergens_by_role("Icing- sun-dried figs - cocoa-butter, oil (2-20%), E-220")
+    == "ingredients: E220"
+}
+
+test "a blank line that hides no allergen gets a label" {
+  (text, expected) = each(
+    ("Oil, wheat\n\nFlour, salt", "ingredients: wheat|ingredients: "),
+    ("Oil, peanut\n\nButter, salt", "ingredients: peanut|ingredients: Butter"),
+    ("Oil, soy.\n\nSauce: salt", "ingredients: soy|ingredients: "),
+    ("Oil, dip (salt, soy\n\nsauce)", "ingredients: soy sauce"),
+    ("Oil, soy\u{c}sauce", "ingredients: soy sauce"),
+    ("Oil, pea\n\nNuts, salt", "ingredients: |ingredients: Nuts"),
+  )
+  expect allergens_by_role(text) == expected
+}
+
+test "a rare dash that hides no allergen gets a label, even at the end of a line" {
+  expect allergens_by_role(each("egg, sun―\ndried figs", "egg, fl―our")) == "ingredients: egg"
+}
 
 const table_text = """
   peanut: groundnut, peanut butter
@@ -13,7 +78,10 @@ const table_text = """
   """
 
 fn outcome_with(text: Str, listed: Table) -> Text {
-  check(sections.split(tokens.of_text(text)), listed) catch reason { return reason.message() }
+  check_hidden_allergens(sections.split(tokens.of_text(text)), listed) catch reason {
+    return reason.message()
+  }
+
   "label"
 }
 
@@ -143,5 +211,81 @@ test "every kind of dash is read across" {
     c = Char.of(u32(code)) else continue
     if unicode.category(c) is not :dash_punctuation and c is not '−' | '⁃' { continue }
     expect outcome_with("ground{c}nut", listed) == "the hyphen at 1:7 may hide peanut"
+  }
+}
+
+const long_phrases = """
+  peanut: groundnut, monkey nut
+  nut: hazelnut
+  fish:
+  shellfish:
+  milk: goat's cheese, St. Agur, half-and-half
+  soy: hydrolysed vegetable protein, soy sauce
+  wheat: soy sauce, bulgur - coarse
+  sulfite: sulphur dioxide, E150d
+  except: nut oil
+  """
+
+table LongPhrase | text: Str                      | allergen: Str {
+  peanuts        | "peanuts"                      | "peanut"
+  groundnut      | "groundNUT"                    | "peanut"
+  monkey_nut     | "monkey nuts"                  | "peanut"
+  hazelnut       | "hazelnut"                     | "nut"
+  shellfish      | "shellfish"                    | "shellfish"
+  cheese         | "goat's cheese"                | "milk"
+  agur           | "St. Agur"                     | "milk"
+  half           | "half and half"                | "milk"
+  protein        | "hydrolysed vegetable protein" | "soy"
+  sauce          | "soy sauce"                    | "wheat"
+  bulgur         | "bulgur - coarse"              | "wheat"
+  dioxide        | "sulphur dioxide"              | "sulfite"
+  caramel        | "E150d"                        | "sulfite"
+}
+
+table Hyphen | text: Str {
+  touching   | "-"
+  ending     | "- "
+  starting   | " -"
+  spaced     | " - "
+  doubled    | " -- "
+  dash       | "–"
+  wrapped    | " -\n"
+}
+
+// Each cut goes between two of the phrase's characters, in place of any space.
+fn expect_found_or_refused(phrase: LongPhrase, cuts: [(u8, Str)]) {
+  var pieces: List<Text> = phrase.text.chars.map(c => "{c}")
+  for (position, cut) in cuts {
+    at = 1 + Int(position) % (pieces.size - 1)
+    pieces[at] = "{cut}{pieces[at].trim()}"
+  }
+
+  listed = allergens.parse(long_phrases)
+  for setting in ["Rice, _, salt.", "Rice, mix (raw-_ oil)", "Rice, salt. May contain _"] {
+    paragraphs = statement.parse(setting.replace("_", pieces.join("")), listed) catch _ { continue }
+    found = paragraphs.flat_map(paragraph => matching.allergens_among(paragraph.words, listed))
+    expect found.has(phrase.allergen)
+  }
+}
+
+type Hyphens = List<(u8, Hyphen)> where 1 <= it.size <= 4
+
+test "no hyphens in a phrase hide its own allergen" (phrase: LongPhrase, hyphens: Hyphens) {
+  expect_found_or_refused(phrase, hyphens.map(((position, hyphen)) => (position, hyphen.text)))
+}
+
+test "no blank line or page break in a phrase hides its own allergen, even among hyphens" (
+  phrase: LongPhrase,
+  hyphen: (u8, Hyphen)?,
+) {
+  for gap in ["\n\n", "\n\u{c}", "\u{c}", " \r\n \r\n\r\n", " -\n\n", "\n\n- "] {
+    var so_far = List<(u8, Str)>()
+    if hyphen is some((position, sign)) { so_far.push((position, sign.text)) }
+    for at, byte in phrase.text.bytes {
+      if byte != ' ' { continue }
+      so_far.push((u8(at - 1), gap))
+      expect_found_or_refused(phrase, so_far.last_items(1))
+      expect_found_or_refused(phrase, so_far)
+    }
   }
 }

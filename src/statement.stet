@@ -59,11 +59,13 @@ pub fn parse(bytes: [u8], listed: Table) -> List<Paragraph> {
     every paragraph in result { matching.follows_table(paragraph.words, listed) }
   }
 
+  // The report gives only the first failure, so the order of these steps decides its reason when
+  // several apply. A hyphen at a line's end, say, is reported ahead of any unbalanced bracket.
   characters = source.characters(bytes.utf8() else fail Review.not_utf8)
   check_printable(characters)
   plain = markup.strip(characters)
   run = tokens.split(plain)
-  check_words_are_whole(run)
+  splits.check_line_ends(run)
   found = sections.split(run)
   proof brackets.only_brackets_count(tokens.kinds(run))
   check_ingredients(
@@ -78,8 +80,8 @@ pub fn parse(bytes: [u8], listed: Table) -> List<Paragraph> {
     words: matching.judge(section.tokens, listed),
   })
 
-  for paragraph in paragraphs { check_unmarked_halves(paragraph.words, listed) }
-  splits.check(found, listed)
+  for paragraph in paragraphs { splits.check_halves(paragraph.words, listed) }
+  splits.check_hidden_allergens(found, listed)
 
   proof flat_map_same(
     paragraphs,
@@ -106,34 +108,6 @@ fn check_printable(characters: [Character]) {
     if c == '\u{fffd}' or (c.is_unsafe_to_print() and not c.is_space()) {
       fail Review.unprintable(character.position)
     }
-  }
-}
-
-// The table wouldn't find an "al-" at the end of one line and its "monds" on the next.
-fn check_words_are_whole(run: [Token]) {
-  for at in 2..run.size {
-    hyphen = run[at - 1]
-    ends_word = hyphen.key == "-" and hyphen.gap is :touching and run[at - 2].kind is :word
-    starts_line = run[at].gap is :line_break | :blank_line
-    if ends_word and starts_line and run[at].kind is :word | :number and run[at].key != "and" {
-      fail Review.split_word(hyphen.position)
-    }
-  }
-}
-
-// Text that's pasted from a page keeps such a hyphen but may lose the line break, as in "al- monds"
-// or "E- 220". Unlike splits.check, this refuses even one word of a phrase, as in "di-oxide".
-fn check_unmarked_halves(words: [Judged], listed: Table) {
-  for at in 2..words.size {
-    hyphen = words[at - 1].token
-    if hyphen.key != "-" or words[at - 2].is_allergen() or words[at].is_allergen() { continue }
-    first = words[at - 2].token
-    second = words[at].token
-    is_range = first.kind is :number and words.get(at - 3)?.token.key != "e"  // as in "2-20%"
-    splits_word = not is_range and listed.allergen_words.has("{first.key}{second.key}")
-    splits_phrase = words[at].decider is none
-      and listed.phrases.get([first.key, second.key]) is some(:allergen(_))
-    if splits_word or splits_phrase { fail Review.split_word(hyphen.position) }
   }
 }
 
