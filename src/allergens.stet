@@ -1,5 +1,6 @@
 // The store's table of allergen phrases and exceptions.
 import unicode
+import ./spellings { Spellings }
 import ./tokens { Gap, Token }
 
 // One phrase can stand for several allergens, as soy sauce does for soy and wheat.
@@ -13,11 +14,7 @@ pub type Table {
   pub readonly phrases: Map<List<Text>, Meaning>,  // A phrase is the keys of its tokens.
   pub readonly longest: Size,
   pub readonly names: Map<Text, Text>,  // each allergen as its first row spells it, by `caseless`
-  pub readonly allergen_words: Set<Text>,  // the keys that are in any allergen's phrases
-
-  // The allergens' phrases by their spelling, which is their keys run together with no hyphens.
-  pub readonly by_spelling: Map<Text, List<List<Text>>> = Map(),
-  pub readonly longest_spelling: Size = 0,
+  pub readonly spellings: Spellings,    // of the allergens' phrases, and not of the exceptions
 }
   claim every phrase, _ in @phrases { phrase.size <= @longest }
   claim every _, meaning in @phrases { is_named(meaning, @names) }
@@ -53,7 +50,7 @@ pub fn Mistake.message(self) -> Text {
 
 // Reads lines such as "milk: butter, whey" and "except: cocoa butter".
 pub fn parse(text: Str) -> Table {
-  var listed = Table { phrases: Map(), longest: 0, names: Map(), allergen_words: Set() }
+  var listed = Table { phrases: Map(), longest: 0, names: Map(), spellings: Spellings() }
   for row in tokens.of_text(text).chunks_by(token => token.position.line) {
     comment_at = row.find_where(token => token.key == "#") else row.size
     if comment_at > 0 { listed.add_row(row[..comment_at], row[0].position.line) }
@@ -221,12 +218,6 @@ fn Table.put(edit self, take phrase: List<Text>, take meaning: Meaning) {
   proved require is_named(meaning, @names)
 
   @longest = max(@longest, phrase.size)
-  if meaning is :allergen(_) {
-    @allergen_words.extend(phrase)
-    spelling = phrase.filter(key => key != "-").join("")
-    @longest_spelling = max(@longest_spelling, spelling.size)
-    @by_spelling.get_or_insert(spelling, []).push_unique(phrase)
-  }
-
+  if meaning is :allergen(_) { @spellings.add(phrase) }
   @phrases[phrase] = meaning
 }

@@ -50,7 +50,9 @@ test "a row of exceptions may be headed in full" {
 test "no form of the word except names an allergen" {
   heading = "except{each("", "s", "ed", "ing", "ion", "ions", " for")}"
   listed = parse("milk:\n{each(heading, heading.upper_ascii())} : cocoa butter")
-  expect listed.allergen_words == Set.of<Text>(["milk", "milks"])
+  var expected = Spellings()
+  for word in ["milk", "milks"] { expected.add([word]) }
+  expect listed.spellings == expected
 }
 
 // Each word has its regular plural. Some share one, and some are both a singular and a plural.

@@ -39,7 +39,7 @@ pub fn check_halves(words: [Judged], listed: Table) {
     first = words[at - 2].token
     second = words[at].token
     is_range = first.kind is :number and words.get(at - 3)?.token.key != "e"  // as in "2-20%"
-    splits_word = not is_range and listed.allergen_words.has("{first.key}{second.key}")
+    splits_word = not is_range and listed.spellings.has_word("{first.key}{second.key}")
     splits_phrase = words[at].decider is none
       and listed.phrases.get([first.key, second.key]) is some(:allergen(_))
     if splits_word or splits_phrase { fail Review.hyphen_in_word(hyphen.position) }
@@ -64,7 +64,7 @@ pub fn check_hidden_allergens(found: [Section], listed: Table) {
   var last_cut = 0
   for at, piece in wording.pieces {
     if piece.cut is none { continue }
-    for start in max(last_cut, at - listed.longest_spelling)..at {
+    for start in max(last_cut, at - listed.spellings.max_size)..at {
       wording.check_phrases_from(start, at, listed)
     }
 
@@ -97,11 +97,12 @@ fn Wording.new(found: [Section]) -> Wording {
 // Tries each run of pieces that begins at `start` and reaches past the cut before `first_cut`.
 fn Wording.check_phrases_from(self, start: Int, first_cut: Int, listed: Table) {
   var spelling = ""
-  for last in start..min(start + listed.longest_spelling, @pieces.size) {
+  for last in start..min(start + listed.spellings.max_size, @pieces.size) {
     spelling.add(@keys[@pieces[last].at])
-    if spelling.size > listed.longest_spelling { return }
-    if last >= first_cut and listed.by_spelling.get(spelling) is some(phrases) {
-      for phrase in phrases { @check_phrase(@pieces[start..=last], phrase, listed) }
+    if spelling.size > listed.spellings.max_size { return }
+    if last < first_cut { continue }
+    for phrase in listed.spellings.phrases(spelling) {
+      @check_phrase(@pieces[start..=last], phrase, listed)
     }
   }
 }
