@@ -137,7 +137,7 @@ fn Part.allergens(self, listed: Table) -> List<Text> {
   claim every name: Text { result.has(name) == has_allergen(self, listed, name) }
   claim every name in result { listed.names.has(allergens.caseless(name)) }
 
-  var found = matching.allergens_among(@name.words, listed)
+  var found = matching.allergen_names(@name.words, listed)
   goods = @goods else return found
   for at, paragraph in goods.paragraphs {
     invariant every name: Text {
@@ -147,7 +147,7 @@ fn Part.allergens(self, listed: Table) -> List<Text> {
     }
 
     if paragraph.role is :ingredients {
-      found.append(matching.allergens_among(paragraph.words, listed))
+      found.append(matching.allergen_names(paragraph.words, listed))
     }
   }
 

@@ -104,52 +104,31 @@ spec fn decides_a_word(found: Match, keys: [Text], listed: Table) -> Bool {
 }
 
 // A word has only one decider, so going by those could miss a phrase that ties with it.
-pub fn allergens_among(words: [Judged], listed: Table) -> List<Text> {
+pub fn allergen_names(words: [Judged], listed: Table) -> List<Text> {
   claim every name: Text { result.has(name) == has_allergen(words, listed, name) }
   claim every name in result { listed.names.has(allergens.caseless(name)) }
 
   run = words.map(word => word.token)
   keys: List<Text> = allergens.compared_positions(run).map(at => run[at].key)
-  deciding_matches(keys, listed).flat_map(found => found.meaning.names())
+  deciding_matches(keys, 0, keys.size, listed).flat_map(found => found.meaning.names())
 }
 
-// The allergens that these keys have, when they're between those others.
-pub fn allergens_between(before: [Text], keys: [Text], after: [Text], listed: Table) -> List<Text> {
-  all = before + keys + after
-  best = deciders(all, listed)
-  var names = List<Text>()
-  for found in all_matches(all, listed) {
-    for at in max(found.start, before.size)..min(found.end, before.size + keys.size) {
-      if best[at]?.rank() == found.rank() { names.append(found.meaning.names()) }
+// The matches that are the longest for any of keys[start..end].
+pub fn deciding_matches(keys: [Text], start: Int, end: Int, listed: Table) -> List<Match> {
+  claim every found: Match {
+    if found.meaning is :allergen(_) {
+      result.has(found) == any at in start..end { is_verdict(found, at, keys, listed) }
     }
   }
 
-  names
-}
-
-// A phrase's allergens when it's between these keys, or none if longer phrases take all its words.
-pub fn allergens_of_phrase(
-  before: [Text],
-  phrase: [Text],
-  after: [Text],
-  listed: Table,
-) -> List<Text> {
-  deciding_matches(before + phrase + after, listed)
-    .filter(found => found.start == before.size and found.end == before.size + phrase.size)
-    .flat_map(found => found.meaning.names())
-}
-
-fn deciding_matches(keys: [Text], listed: Table) -> List<Match> {
-  claim every found: Match {
-    if found.meaning is :allergen(_) { result.has(found) == decides_a_word(found, keys, listed) }
-  }
-
   best = deciders(keys, listed)
-  all_matches(keys, listed).filter(found => ties_somewhere(found, best))
+  all_matches(keys, listed).filter(found => ties_between(found, best, start, end))
 }
 
-fn ties_somewhere(found: Match, best: [Match?]) -> Bool {
-  any at in found.start..found.end { best[at] is some(held) and held.rank() == found.rank() }
+fn ties_between(found: Match, best: [Match?], start: Int, end: Int) -> Bool {
+  any at in max(found.start, start)..min(found.end, end) {
+    best[at] is some(held) and held.rank() == found.rank()
+  }
 }
 
 pub fn wording(run: [Judged]) -> Text { tokens.wording(run.map(judged => judged.token)) }

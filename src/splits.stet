@@ -2,7 +2,7 @@
 // matching would then miss.
 import unicode
 import ./allergens { Table }
-import ./matching { Judged }
+import ./matching { Judged, Match }
 import ./review { Review }
 import ./sections { Section }
 import ./source { Position }
@@ -114,8 +114,11 @@ fn Wording.check_phrase(self, run: [Piece], phrase: [Text], listed: Table) {
   end = run[run.size - 1].at + 1
   before = @keys[..start].last_items(listed.longest)
   after = @keys[end..].first_items(listed.longest)
-  had = matching.allergens_between(before, @keys[start..end], after, listed)
-  for name in matching.allergens_of_phrase(before, phrase, after, listed) {
+  as_written = matches_in_context(@keys[start..end], before, after, listed)
+  as_phrase = matches_in_context(phrase, before, after, listed)
+    .filter(found => found.start == before.size and found.end == before.size + phrase.size)
+  had = as_written.flat_map(found => found.meaning.names())
+  for name in as_phrase.flat_map(found => found.meaning.names()) {
     if had.any(own => allergens.caseless(own) == allergens.caseless(name)) { continue }
     cuts = run[1..].filter_map(piece => piece.cut)
     match cuts.first_where(cut => cut is :blank_line(_)) else cuts[0] {
@@ -123,6 +126,11 @@ fn Wording.check_phrase(self, run: [Piece], phrase: [Text], listed: Table) {
       :blank_line(at) => fail Review.blank_line_hides_allergen(at, name)
     }
   }
+}
+
+// The matches that decide these keys, when they're between those others.
+fn matches_in_context(keys: [Text], before: [Text], after: [Text], listed: Table) -> List<Match> {
+  matching.deciding_matches(before + keys + after, before.size, before.size + keys.size, listed)
 }
 
 // Given that they're spelled alike, whether each of the phrase's words is made of whole pieces,
