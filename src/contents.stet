@@ -3,9 +3,10 @@ import ./allergens { Table }
 import ./brackets
 import ./matching { Judged }
 import ./review { Review }
-import ./sections
+import ./sentences
 import ./statement { Paragraph }
-import ./tokens { Gap }
+import ./tokens { Gap, Token }
+import ./vocabulary
 
 pub const comma: List<Judged> = matching.unmarked(",")
 
@@ -50,14 +51,15 @@ spec fn is_allergen_or_link(word: Judged) -> Bool {
 pub fn of(paragraphs: [Paragraph], listed: Table) -> List<Judged> {
   // Apart from the heading and the sentences that only name allergens, all is kept in its order.
   claim if succeeds {
-    essence(result) == essence(kept_words(without_heading(sentences(paragraphs)), listed))
+    essence(result)
+      == essence(kept_words(without_heading(ingredient_sentences(paragraphs)), listed))
   }
 
   // So nothing can close the part's own bracket, or leave it open.
   claim if succeeds { brackets.is_balanced(result.map(word => word.token)) }
 
   check_warnings_can_move(paragraphs)
-  var words = joined(without_heading(sentences(paragraphs)), listed)
+  var words = joined(without_heading(ingredient_sentences(paragraphs)), listed)
   if words.last()?.token.key is some("." | ",") { _ = words.pop() }
   if not words.any(word => word.token.kind is :word | :number) { fail Review.nothing_left }
   _ = brackets.depths(words.map(word => word.token)) catch _ { panic("sentences are kept whole") }
@@ -68,14 +70,29 @@ fn check_warnings_can_move(paragraphs: [Paragraph]) {
   for at in 1..paragraphs.size {
     if paragraphs[at].role is not :warning { continue }
     warning = paragraphs[at].tokens()
-    if not sections.stands_alone(paragraphs[at - 1].tokens(), warning) {
+    if not stands_alone(paragraphs[at - 1].tokens(), warning) {
       fail Review.attached_warning(warning[0].position)
     }
   }
 }
 
+// Whether a warning still makes sense away from the section before it. That isn't so of the one in
+// "Rind not suitable for consumption", which begins in the middle of both a sentence and a line.
+fn stands_alone(before: [Token], warning: [Token]) -> Bool {
+  require before.size > 0, warning.size > 0
+
+  if warning[0].gap is :line_break | :blank_line or warning[0].kind is :open(_) { return true }
+  if sentences.up_to_stop(before)?.last() is some(last)
+      and (vocabulary.is_abbreviation(last) or vocabulary.may_be_abbreviation(last)) {
+    word = warning.first_where(token => token.kind is :word) else panic("a warning has a word")
+    return word.text[0] is not 'a'..='z'
+  }
+
+  sentences.ends_sentence(before, warning)
+}
+
 // All but the warnings.
-fn sentences(paragraphs: [Paragraph]) -> List<Sentence> {
+fn ingredient_sentences(paragraphs: [Paragraph]) -> List<Sentence> {
   claim if succeeds { words_of(result) == outside_warnings(paragraphs) }
 
   var found = List<Sentence>()
@@ -93,7 +110,7 @@ fn sentences_in(paragraph: Paragraph, follows_warning: Bool) -> List<Sentence> {
 
   var found = List<Sentence>(), start = 0
   run = paragraph.tokens()
-  sizes = sections.sentence_sizes(run)
+  sizes = sentence_sizes(run)
   for at, size in sizes {
     invariant start == sizes[..at].sum()
       and 0 <= start <= paragraph.words.size
@@ -101,12 +118,38 @@ fn sentences_in(paragraph: Paragraph, follows_warning: Bool) -> List<Sentence> {
 
     words = paragraph.words[start..start + size]
     gap: Gap = if start == 0 and follows_warning { :blank_line } else { words[0].token.gap }
-    interrupts = start > 0 and not sections.ends_sentence(run[..start], run[start..])
+    interrupts = start > 0 and not sentences.ends_sentence(run[..start], run[start..])
     found.push(Sentence { gap, interrupts, words })
     start += size
   }
 
   found
+}
+
+// In a dish, a "Contains:" line begins a sentence too.
+fn sentence_sizes(run: [Token]) -> List<Int> {
+  claim if succeeds {
+    result.sum() == run.size and every size in result { size > 0 }
+  }
+
+  depths = brackets.depths(run)
+  var sizes = List<Int>(), start = 0
+  for end in 1..run.size + 1 {
+    if end < run.size and depths[end] > 0 { continue }
+    if end == run.size
+        or sentences.ends_sentence(run[..end], run[end..])
+        or is_contains_line(run[end..]) {
+      sizes.push(end - start)
+      start = end
+    }
+  }
+
+  sizes
+}
+
+fn is_contains_line(rest: [Token]) -> Bool {
+  [word, colon, ..] = rest else return false
+  word.gap is :line_break | :blank_line and word.key == "contains" and colon.key == ":"
 }
 
 fn without_heading(take all: List<Sentence>) -> List<Sentence> {

@@ -3,6 +3,7 @@ import ./brackets
 import ./review { Review }
 import ./tokens { Gap, Token }
 import ./vocabulary
+import ./sentences
 
 pub type Role = ingredients | warning
 
@@ -27,8 +28,8 @@ spec fn is_right(role: Role, run: [Token], start: Int, end: Int) -> Bool {
   0 <= start < end <= run.size and match role {
     :ingredients => has_no_warning(run, start, end)
     :warning => begins_as_warning(run, start, end)
-      and is_sentence_end(run, end)
-      and every at in start + 1..end { not is_sentence_end(run, at) }
+      and sentences.is_end(run, end)
+      and every at in start + 1..end { not sentences.is_end(run, at) }
   }
 }
 
@@ -44,8 +45,8 @@ spec fn has_no_warning(run: [Token], start: Int, end: Int) -> Bool {
 spec fn is_first_word(run: [Token], at: Int) -> Bool {
   any start in 0..=at {
     is_lead_in_between(run, start, at)
-      and is_one_sentence(run, start, at + 1)
-      and not may_end_in_abbreviation(run[..start])
+      and sentences.is_one_sentence(run, start, at + 1)
+      and not sentences.may_end_in_abbreviation(run[..start])
   }
 }
 
@@ -78,7 +79,9 @@ spec fn may_be_first_word(run: [Token], at: Int) -> Bool {
 
 spec fn follows_break(run: [Token], at: Int) -> Bool {
   0 <= at < run.size
-    and (at == 0 or run[at].gap is :line_break | :blank_line or up_to_stop(run[..at]) is not none)
+    and (at == 0
+      or run[at].gap is :line_break | :blank_line
+      or sentences.up_to_stop(run[..at]) is not none)
 }
 
 spec fn may_lead_in(token: Token) -> Bool {
@@ -86,18 +89,6 @@ spec fn may_lead_in(token: Token) -> Bool {
     or token.kind is :open(_)
     or (token.kind is :symbol and not token.is_separator())
     or token.key is "product" | "products" | ":" | "-" | "!" | "." | "*"
-}
-
-spec fn is_sentence_end(run: [Token], at: Int) -> Bool {
-  at == run.size
-    or (0 < at < run.size
-      and brackets.depth_at(run, at) == 0
-      and ends_sentence(run[..at], run[at..]))
-}
-
-spec fn is_one_sentence(run: [Token], start: Int, end: Int) -> Bool {
-  (start == 0 or is_sentence_end(run, start))
-    and every at in start + 1..end { not is_sentence_end(run, at) }
 }
 
 // A warning in an ingredient's brackets lists nothing, unless it's foods that "may" be there.
@@ -146,7 +137,7 @@ pub fn split(run: [Token]) -> List<Section> {
     // The sentence is run[start..end], and run[placed..start] is ingredients with no section yet.
     invariant is_placed(sections, run, placed) and has_no_warning(run, placed, start)
 
-    if end < run.size and (depths[end] > 0 or not ends_sentence(run[..end], run[end..])) {
+    if end < run.size and (depths[end] > 0 or not sentences.ends_sentence(run[..end], run[end..])) {
       continue
     }
 
@@ -211,123 +202,11 @@ fn place(edit sections: List<Section>, role: Role, run: [Token], start: Int, end
   if start < end { sections.push(Section { role, tokens: run[start..end] }) }
 }
 
-// The size of each sentence in a section of a part's statement.
-pub fn sentence_sizes(run: [Token]) -> List<Int> {
-  claim if succeeds {
-    result.sum() == run.size and every size in result { size > 0 }
-  }
-
-  depths = brackets.depths(run)
-  var sizes = List<Int>(), start = 0
-  for end in 1..run.size + 1 {
-    if end < run.size and depths[end] > 0 { continue }
-    if end == run.size or ends_sentence(run[..end], run[end..]) or is_contains_line(run[end..]) {
-      sizes.push(end - start)
-      start = end
-    }
-  }
-
-  sizes
-}
-
-fn is_contains_line(rest: [Token]) -> Bool {
-  [word, colon, ..] = rest else return false
-  word.gap is :line_break | :blank_line and word.key == "contains" and colon.key == ":"
-}
-
-// Whether a warning still makes sense away from the section before it. That isn't so of the one in
-// "Rind not suitable for consumption", which begins in the middle of both a sentence and a line.
-pub fn stands_alone(before: [Token], warning: [Token]) -> Bool {
-  require before.size > 0, warning.size > 0
-
-  if warning[0].gap is :line_break | :blank_line or warning[0].kind is :open(_) { return true }
-  if up_to_stop(before)?.last() is some(last)
-      and (vocabulary.is_abbreviation(last) or vocabulary.may_be_abbreviation(last)) {
-    word = warning.first_where(token => token.kind is :word) else panic("a warning has a word")
-    return word.text[0] is not 'a'..='z'
-  }
-
-  ends_sentence(before, warning)
-}
-
-pub fn ends_sentence(before: [Token], after: [Token]) -> Bool {
-  require before.size > 0, after.size > 0
-
-  // Only a stop or a blank line ends a sentence.
-  claim if result {
-    after[0].gap is :blank_line or any at, stop in before {
-      stop.key is "." | "!" and before[at + 1..].all(token => may_follow_stop(token))
-    }
-  }
-
-  // A full stop between two words does end one, except after an abbreviation or beside a letter.
-  claim if before.last_items(2) is [word, stop]
-      and stop.key == "."
-      and stop.kind is :symbol
-      and after[0].kind is :word {
-    result
-      or word.key.size == 1
-      or vocabulary.is_abbreviation(word)
-      or word.key is "warning" | "caution"
-      or after[0].key.size == 1
-  }
-
-  next = after[0]
-  last = before[before.size - 1]
-  if next.key is "." | "!" | "," | ";" | ":" { return false }
-  if next.kind is :number and next.gap is :touching { return false }  // as in ".5%"
-  if next.gap is :blank_line { return last.key is not "," | ";" | ":" }
-  if is_closing_sign(last) and next.gap is :touching { return false }
-  stopped = up_to_stop(before) else return false
-  word = stopped[stopped.size - 1]
-
-  // The asterisk is the first sentence's in "oil.* Salt", and the second's in "oil.*Organic".
-  if is_closing_sign(next)
-      and after.first_where(token => not is_closing_sign(token))?.gap != Gap.touching {
-    return false
-  }
-
-  // Neither "e.g." nor "i.e." ends a sentence, and nor does "Warning!".
-  not is_latin(word, next)
-    and not ends_with_latin(stopped)
-    and word.key is not "warning" | "caution"
-    and not vocabulary.is_abbreviation(word)
-}
-
-// If these tokens end with a stop and any brackets or signs that follow it, returns those before
-// it.
-fn up_to_stop(run: [Token]) -> [Token]? {
-  size = try run.find_last_where(token => not may_follow_stop(token))
-  if size > 0 and run[size].key is "." | "!" { run[..size] } else { none }
-}
-
-fn may_end_in_abbreviation(run: [Token]) -> Bool {
-  up_to_stop(run)?.last() is some(word) and vocabulary.may_be_abbreviation(word)
-}
-
-fn may_follow_stop(token: Token) -> Bool { token.kind is :close(_) or is_closing_sign(token) }
-
-// A quote or a footnote's mark, which touches what's before it. A raised digit is a symbol.
-fn is_closing_sign(token: Token) -> Bool {
-  token.kind is :symbol
-    and token.gap is :touching
-    and (token.key is "\"" | "'" | "*" | "†" or token.key.bytes is ['0'..='9'])
-}
-
-fn ends_with_latin(run: [Token]) -> Bool {
-  [first, stop, second] = run.last_items(3) else return false
-  stop.key == "." and is_latin(first, second)
-}
-
-fn is_latin(first: Token, second: Token) -> Bool {
-  (first.key == "e" and second.key == "g") or (first.key == "i" and second.key == "e")
-}
-
 // Returns where a warning starts in the sentence at run[first..end]. Fails if an ingredient could
 // be taken for part of the warning, or a part of the warning for an ingredient.
 fn find_warning(run: [Token], depths: [Int], first: Int, end: Int) -> Int? {
   require 0 <= first < end <= run.size
-  proved require is_one_sentence(run, first, end)
+  proved require sentences.is_one_sentence(run, first, end)
   proved require depths.size == run.size,
     every at, depth in depths { 0 <= depth == brackets.depth_at(run, at) }
   claim if succeeds { has_no_warning(run, first, result else end) }
@@ -360,7 +239,7 @@ fn find_warning(run: [Token], depths: [Int], first: Int, end: Int) -> Int? {
 
 fn find_opener(run: [Token], first: Int, end: Int) -> Int? {
   require 0 <= first <= end <= run.size
-  proved require is_one_sentence(run, first, end)
+  proved require sentences.is_one_sentence(run, first, end)
   claim if succeeds { has_no_warning(run, first, result else end) }
   claim if succeeds and result is some(found) { first <= found < end and is_opener(run, found) }
 
@@ -392,7 +271,7 @@ fn check_opener_is_whole(run: [Token], at: Int, end: Int) {
 // Whether a sentence begins with the "may have" at run[at], or with a lead-in before it.
 fn begins_sentence(run: [Token], first: Int, at: Int) -> Bool {
   require 0 <= first <= at < run.size - 1
-  proved require is_one_sentence(run, first, at + 1)
+  proved require sentences.is_one_sentence(run, first, at + 1)
   claim if succeeds {
     if result { may_be_first_word(run, at) } else { not is_first_word(run, at) }
   }
@@ -402,10 +281,12 @@ fn begins_sentence(run: [Token], first: Int, at: Int) -> Bool {
     return capital_begins_sentence(run, first + lead_in_start(run[first..], at - first), at)
   }
 
-  if may_end_in_abbreviation(run[..first]) { return capital_begins_sentence(run, first, at) }
+  if sentences.may_end_in_abbreviation(run[..first]) {
+    return capital_begins_sentence(run, first, at)
+  }
 
   // A blank line could part "nuts" from "may be present".
-  has_no_stop = 0 < first == at and up_to_stop(run[..first]) is none
+  has_no_stop = 0 < first == at and sentences.up_to_stop(run[..first]) is none
   if has_no_stop and run[at].text != "May" and vocabulary.hints_at_warning(run[at..]) {
     fail Review.unclear_warning(run[at].position)
   }
@@ -420,7 +301,7 @@ fn capital_begins_sentence(run: [Token], start: Int, at: Int) -> Bool {
   claim if succeeds and result { follows_break(run, start) }
 
   starts_line = run[start].gap is :line_break and not vocabulary.leads_on(run[start - 1])
-  if not starts_line and up_to_stop(run[..start]) is none { return false }
+  if not starts_line and sentences.up_to_stop(run[..start]) is none { return false }
   word = run[start..at].first_where(token => token.kind is :word) else run[at]
   if word.text[0] is 'a'..='z' { return false }
   if run[at + 1].text[0] is 'A'..='Z' { fail Review.unclear_warning(run[at].position) }
@@ -454,7 +335,7 @@ fn lead_in_start(sentence: [Token], opener_at: Int) -> Int {
 fn fills_last_brackets(sentence: [Token], depths: [Int], start: Int) -> Bool {
   if depths[start - 1] > 0 { return false }
   size = depths[start..].find(0) else return true
-  sentence[start + size..].all(token => token.key is "." | "!" or is_closing_sign(token))
+  sentence[start + size..].all(token => token.key is "." | "!" or sentences.is_closing_sign(token))
 }
 
 fn is_set_apart(sentence: [Token], start: Int) -> Bool {
@@ -467,7 +348,7 @@ fn is_set_apart(sentence: [Token], start: Int) -> Bool {
 // Looks for signs that a warning goes on past the stop or the blank line that seems to end it.
 fn may_be_cut_short(warning: [Token], next: Token) -> Bool {
   last_at = warning.find_last_where(
-    token => token.key is not "." | "!" | "..." and not is_closing_sign(token)
+    token => token.key is not "." | "!" | "..." and not sentences.is_closing_sign(token)
   ) else panic("a warning starts with a word")
   last = warning[last_at]
   second_last = warning.get(last_at - 1)?.key
@@ -477,7 +358,7 @@ fn may_be_cut_short(warning: [Token], next: Token) -> Bool {
   if next.key is "and" | "or" | "&" | "that" | "which" { return true }
   if next.text[0] is 'a'..='z' and vocabulary.carries_on(next) { return true }
 
-  stopped = up_to_stop(warning) else return false
+  stopped = sentences.up_to_stop(warning) else return false
   word = stopped[stopped.size - 1]
   is_initial =
     word.key.size == 1 and next.key.size == 1 and next.kind is :word and next.gap is :touching
@@ -496,7 +377,7 @@ fn may_run_on(warning: [Token]) -> Bool {
     if token.key == "contains" and before.key != "may" { return true }
     if vocabulary.is_heading(before) and vocabulary.may_name_food(token) { return true }
     if token.key == ":" and not introduces_list(warning[..at]) { return true }
-    if has_doubtful_stop(warning[..at], token) { return true }
+    if sentences.has_doubtful_stop(warning[..at], token) { return true }
   }
 
   false
@@ -505,22 +386,6 @@ fn may_run_on(warning: [Token]) -> Bool {
 // A stop is left to has_doubtful_stop.
 fn is_wrapped(before: Token, after: Token) -> Bool {
   before.key == "." or vocabulary.leads_on(before) or vocabulary.carries_on(after)
-}
-
-// A stop could end the warning, as in "1% max. Sugar", unless it's like the one in "incl." or
-// ".5%".
-fn has_doubtful_stop(before: [Token], next: Token) -> Bool {
-  if next.key is "." | "!" | "," | ";" | ":" or may_follow_stop(next) { return false }
-  stopped = up_to_stop(before) else return false
-  word = stopped[stopped.size - 1]
-  if is_latin(word, next) or ends_with_latin(stopped) { return false }
-  if next.kind is :number and before[stopped.size].gap is not :touching { return false }
-  match word.key {
-    "eg" | "ie" | "incl" | "approx" => false
-    "min" | "max" => next.kind is not :number
-    "inc" => next.text[0] is not 'a'..='z'
-    else => true
-  }
 }
 
 // The last word may be a noun, as in "the following allergens".
