@@ -81,11 +81,11 @@ fn check_warnings_can_move(paragraphs: [Paragraph]) {
 fn stands_alone(before: [Token], warning: [Token]) -> Bool {
   require before.size > 0, warning.size > 0
 
-  if warning[0].gap is :line_break | :blank_line or warning[0].kind is :open(_) { return true }
+  if warning[0].starts_line() or warning[0].kind is :open(_) { return true }
   if sentences.up_to_stop(before)?.last() is some(last)
       and (vocabulary.is_abbreviation(last) or vocabulary.may_be_abbreviation(last)) {
     word = warning.first_where(token => token.kind is :word) else panic("a warning has a word")
-    return word.text[0] is not 'a'..='z'
+    return not word.has_small_initial()
   }
 
   sentences.ends_sentence(before, warning)
@@ -149,7 +149,7 @@ fn sentence_sizes(run: [Token]) -> List<Int> {
 
 fn is_contains_line(rest: [Token]) -> Bool {
   [word, colon, ..] = rest else return false
-  word.gap is :line_break | :blank_line and word.key == "contains" and colon.key == ":"
+  word.starts_line() and word.key == "contains" and colon.key == ":"
 }
 
 fn without_heading(take all: List<Sentence>) -> List<Sentence> {

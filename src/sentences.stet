@@ -38,9 +38,9 @@ pub fn ends_sentence(before: [Token], after: [Token]) -> Bool {
 
   next = after[0]
   last = before[before.size - 1]
-  if next.key is "." | "!" | "," | ";" | ":" { return false }
+  if next.is_stop() or next.is_pause() { return false }
   if next.kind is :number and next.gap is :touching { return false }  // as in ".5%"
-  if next.gap is :blank_line { return last.key is not "," | ";" | ":" }
+  if next.gap is :blank_line { return not last.is_pause() }
   if is_closing_sign(last) and next.gap is :touching { return false }
   stopped = up_to_stop(before) else return false
   word = stopped[stopped.size - 1]
@@ -61,7 +61,7 @@ pub fn ends_sentence(before: [Token], after: [Token]) -> Bool {
 // A stop inside a sentence could have been meant to end it, as in "1% max. Sugar", unless it's like
 // the one in "incl." or ".5%".
 pub fn has_doubtful_stop(before: [Token], next: Token) -> Bool {
-  if next.key is "." | "!" | "," | ";" | ":" or may_follow_stop(next) { return false }
+  if next.is_stop() or next.is_pause() or may_follow_stop(next) { return false }
   stopped = up_to_stop(before) else return false
   word = stopped[stopped.size - 1]
   if is_latin(word, next) or ends_with_latin(stopped) { return false }
@@ -69,7 +69,7 @@ pub fn has_doubtful_stop(before: [Token], next: Token) -> Bool {
   match word.key {
     "eg" | "ie" | "incl" | "approx" => false
     "min" | "max" => next.kind is not :number
-    "inc" => next.text[0] is not 'a'..='z'
+    "inc" => not next.has_small_initial()
     else => true
   }
 }
@@ -78,7 +78,7 @@ pub fn has_doubtful_stop(before: [Token], next: Token) -> Bool {
 // it.
 pub fn up_to_stop(run: [Token]) -> [Token]? {
   size = try run.find_last_where(token => not may_follow_stop(token))
-  if size > 0 and run[size].key is "." | "!" { run[..size] } else { none }
+  if size > 0 and run[size].is_stop() { run[..size] } else { none }
 }
 
 pub fn may_end_in_abbreviation(run: [Token]) -> Bool {

@@ -22,8 +22,8 @@ pub fn check_line_ends(run: [Token]) {
   for at in 2..run.size {
     hyphen = run[at - 1]
     ends_word = is_usual_dash(hyphen) and hyphen.gap is :touching and run[at - 2].kind is :word
-    starts_line = run[at].gap is :line_break | :blank_line
-    if ends_word and starts_line and run[at].kind is :word | :number and run[at].key != "and" {
+    next = run[at]
+    if ends_word and next.starts_line() and next.kind is :word | :number and next.key != "and" {
       fail Review.hyphen_in_word(hyphen.position)
     }
   }

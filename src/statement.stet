@@ -136,11 +136,11 @@ fn check_no_lone_lines(run: [Token], is_first: Bool) {
   var line_start = 0
   for at in 1..run.size {
     next = run[at]
-    if next.gap is not :line_break | :blank_line { continue }
+    if not next.starts_line() { continue }
     may_start_ingredient = next.kind is :word | :number
       and not vocabulary.carries_on(next)
       and not vocabulary.is_heading(next)
-    is_whole_line = is_first or run[line_start].gap is :line_break | :blank_line
+    is_whole_line = is_first or run[line_start].starts_line()
     if may_start_ingredient and is_whole_line and is_lone_name(run[line_start..at]) {
       fail Review.unseparated_lines(next.position)
     }
@@ -152,7 +152,7 @@ fn check_no_lone_lines(run: [Token], is_first: Bool) {
 fn is_lone_name(line: [Token]) -> Bool {
   line.any(token => vocabulary.may_name_food(token))
     and line.count(token => token.kind is :word) <= max_words_on_lone_line
-    and not line.any(token => token.key is "," | ";" | ":" | "." | "!")
+    and not line.any(token => token.is_stop() or token.is_pause())
     and line.count(token => token.kind is :open(_)) == line.count(token => token.kind is :close(_))
     and not vocabulary.leads_on(line[line.size - 1])
 }

@@ -22,6 +22,15 @@ pub data Token {
 
 pub fn Token.is_separator(self) -> Bool { @key == "," or @key == ";" }
 
+pub fn Token.is_stop(self) -> Bool { @key is "." | "!" }
+
+// A comma, a semicolon or a colon.
+pub fn Token.is_pause(self) -> Bool { @is_separator() or @key == ":" }
+
+pub fn Token.starts_line(self) -> Bool { @gap is :line_break | :blank_line }
+
+pub fn Token.has_small_initial(self) -> Bool { @text[0] is 'a'..='z' }
+
 pub fn of_text(text: Str) -> List<Token> { split(source.characters(text)) }
 
 pub spec fn chars_in(run: [Token]) -> [Char] { run.flat_map(token => chars_of(token.text)) }

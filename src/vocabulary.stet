@@ -103,7 +103,7 @@ pub fn opens_warning(run: [Token]) -> Bool {
 // "May have" and the like open a warning only at the start of a sentence.
 pub fn says_may_have(run: [Token]) -> Bool {
   if not (run.first() is some(first) and first.key is "may" | "might") { return false }
-  next = run[1..].first_where(token => token.kind is :word | :number or token.key is "." | "!")
+  next = run[1..].first_where(token => token.kind is :word | :number or token.is_stop())
   next?.key is some("also" | "have" | "be" | "come")
 }
 

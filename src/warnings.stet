@@ -165,7 +165,7 @@ fn capital_begins_sentence(run: [Token], start: Int, at: Int) -> Bool {
   starts_line = run[start].gap is :line_break and not vocabulary.leads_on(run[start - 1])
   if not starts_line and sentences.up_to_stop(run[..start]) is none { return false }
   word = run[start..at].first_where(token => token.kind is :word) else run[at]
-  if word.text[0] is 'a'..='z' { return false }
+  if word.has_small_initial() { return false }
   if run[at + 1].text[0] is 'A'..='Z' { fail Review.unclear_warning(run[at].position) }
   true
 }
@@ -197,7 +197,7 @@ fn lead_in_start(sentence: [Token], opener_at: Int) -> Int {
 fn fills_last_brackets(sentence: [Token], depths: [Int], start: Int) -> Bool {
   if depths[start - 1] > 0 { return false }
   size = depths[start..].find(0) else return true
-  sentence[start + size..].all(token => token.key is "." | "!" or sentences.is_closing_sign(token))
+  sentence[start + size..].all(token => token.is_stop() or sentences.is_closing_sign(token))
 }
 
 // Whether this warning, if it follows an ingredient, has brackets that may hold that one's own
@@ -211,14 +211,14 @@ pub fn may_share_brackets(warning: [Token]) -> Bool {
 fn is_set_apart(sentence: [Token], start: Int) -> Bool {
   before = sentence.get(start - 1) else return true
   first = sentence[start]
-  starts_line = first.gap is :line_break | :blank_line and first.text[0] is not 'a'..='z'
+  starts_line = first.starts_line() and not first.has_small_initial()
   before.key == "." or first.key is "this" | "these" or (starts_line and not before.is_separator())
 }
 
 // Looks for signs that a warning goes on past the stop or the blank line that seems to end it.
 fn may_be_cut_short(warning: [Token], next: Token) -> Bool {
   last_at = warning.find_last_where(
-    token => token.key is not "." | "!" | "..." and not sentences.is_closing_sign(token)
+    token => not token.is_stop() and token.key != "..." and not sentences.is_closing_sign(token)
   ) else panic("a warning starts with a word")
   last = warning[last_at]
   second_last = warning.get(last_at - 1)?.key
@@ -226,7 +226,7 @@ fn may_be_cut_short(warning: [Token], next: Token) -> Bool {
   if vocabulary.says_may_have(warning) and vocabulary.continues_may_have(last, next) { return true }
   if last.key == "traces" and second_last is some("contain" | "contains") { return true }
   if next.key is "and" | "or" | "&" | "that" | "which" { return true }
-  if next.text[0] is 'a'..='z' and vocabulary.carries_on(next) { return true }
+  if next.has_small_initial() and vocabulary.carries_on(next) { return true }
 
   stopped = sentences.up_to_stop(warning) else return false
   word = stopped[stopped.size - 1]
