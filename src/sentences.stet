@@ -52,8 +52,8 @@ pub fn ends_sentence(before: [Token], after: [Token]) -> Bool {
   }
 
   // Neither "e.g." nor "i.e." ends a sentence, and nor does "Warning!".
-  not is_latin(word, next)
-    and not ends_with_latin(stopped)
+  not is_eg_or_ie(word, next)
+    and not ends_with_eg_or_ie(stopped)
     and word.key is not "warning" | "caution"
     and not vocabulary.is_abbreviation(word)
 }
@@ -64,14 +64,9 @@ pub fn has_doubtful_stop(before: [Token], next: Token) -> Bool {
   if next.is_stop() or next.is_pause() or may_follow_stop(next) { return false }
   stopped = up_to_stop(before) else return false
   word = stopped[stopped.size - 1]
-  if is_latin(word, next) or ends_with_latin(stopped) { return false }
+  if is_eg_or_ie(word, next) or ends_with_eg_or_ie(stopped) { return false }
   if next.kind is :number and before[stopped.size].gap is not :touching { return false }
-  match word.key {
-    "eg" | "ie" | "incl" | "approx" => false
-    "min" | "max" => next.kind is not :number
-    "inc" => not next.has_small_initial()
-    else => true
-  }
+  not vocabulary.continues_abbreviation(word, next)
 }
 
 // If these tokens end with a stop and any brackets or signs that follow it, returns those before
@@ -94,11 +89,11 @@ pub fn is_closing_sign(token: Token) -> Bool {
     and (token.key is "\"" | "'" | "*" | "†" or token.key.bytes is ['0'..='9'])
 }
 
-fn ends_with_latin(run: [Token]) -> Bool {
+fn ends_with_eg_or_ie(run: [Token]) -> Bool {
   [first, stop, second] = run.last_items(3) else return false
-  stop.key == "." and is_latin(first, second)
+  stop.key == "." and is_eg_or_ie(first, second)
 }
 
-fn is_latin(first: Token, second: Token) -> Bool {
+fn is_eg_or_ie(first: Token, second: Token) -> Bool {
   (first.key == "e" and second.key == "g") or (first.key == "i" and second.key == "e")
 }

@@ -86,7 +86,17 @@ const carrying_words: List<Text> = [
   "facility", "facilities", "factory", "premises", "environment", "equipment",
 ]
 
-const abbreviations: List<Text> = ["eg", "ie", "inc", "incl", "approx", "min", "max", "g"]
+// What has to follow an abbreviation's stop to leave no doubt that its sentence goes on.
+type Continuation = anything | number | small_letter | never_sure
+
+// The stop after one of these abbreviations doesn't end its sentence.
+table continuation_of(key: Str) -> Continuation? {
+  "eg" or "ie" or "incl" or "approx" => :anything
+  "min" or "max"                     => :number
+  "inc"                              => :small_letter
+  "g"                                => :never_sure
+  else                               => none
+}
 
 // The stop after one of these may or may not end its sentence.
 const doubtful_abbreviations: List<Text> = [
@@ -146,7 +156,18 @@ fn is_capitalized(token: Token) -> Bool { token.text.bytes is ['A'..='Z', 'a'..=
 
 pub fn is_heading(token: Token) -> Bool { token.key is "ingredient" | "ingredients" }
 
-pub fn is_abbreviation(token: Token) -> Bool { abbreviations.has(token.key) }
+pub fn is_abbreviation(token: Token) -> Bool { continuation_of(token.key) is not none }
+
+// Whether a stop between these two tokens can only be an abbreviation's, as in "max. 1%".
+pub fn continues_abbreviation(word: Token, next: Token) -> Bool {
+  continuation = continuation_of(word.key) else return false
+  match continuation {
+    :anything => true
+    :number => next.kind is :number
+    :small_letter => next.has_small_initial()
+    :never_sure => false
+  }
+}
 
 pub fn may_be_abbreviation(token: Token) -> Bool { doubtful_abbreviations.has(token.key) }
 
