@@ -1,4 +1,4 @@
-import ./label { Count, Room }
+import ./label { Count, Format }
 import ./samples { table_text }
 import ./statement
 import ./allergens
@@ -6,7 +6,7 @@ import ./dish
 
 fn label_for(text: Str, width: Count = 80, lines: Count? = none) -> Text {
   listed = allergens.parse("{table_text}\nmilk: crème fraîche\nwheat: grieß\nfish:")
-  label.text(statement.parse(text, listed), Room { width, lines, style: :capitals }).trim()
+  label.text(statement.parse(text, listed), Format { width, lines, style: :capitals }).trim()
 }
 
 test "an allergen is printed in capitals, with its accents" {
@@ -63,14 +63,14 @@ test "the pieces of a mark never join up, whatever is taken out between them" {
   mark = each("<b>", "</b>", "<B>")
   between = each("", "<i>", "**", "_", "\u{200b}", "\n", "\nContains: milk.", "\nMay contain egg.")
   listed = allergens.parse(table_text)
-  room = Room { width: 80, lines: none, style: :capitals }
+  format = Format { width: 80, lines: none, style: :capitals }
   for at in 1..mark.size {
     text = "Oil, salt {mark[..at]}{between}{mark[at..]}{between} egg"
     paragraphs = statement.parse(text, listed) catch _ { continue }
-    expect not has_mark(label.text(paragraphs, room))
+    expect not has_mark(label.text(paragraphs, format))
     goods = dish.Goods(paragraphs, listed) catch :attached_warning(_) { continue }
     part = dish.Part { grams: 1, name: dish.parse_name("Dip", listed), goods }
-    expect not has_mark(label.text(dish.wording([part], listed), room))
+    expect not has_mark(label.text(dish.wording([part], listed), format))
   }
 }
 

@@ -8,7 +8,7 @@ import ./statement { Paragraph }
 import ./tokens { Gap, Token }
 import ./vocabulary
 
-pub const comma: List<Judged> = matching.unmarked(",")
+pub const comma: List<Judged> = matching.added_wording(",")
 
 data Sentence {
   gap: Gap,          // the widest since the sentence before, where a warning counts as a blank line

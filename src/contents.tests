@@ -1,4 +1,4 @@
-import ./label { Room }
+import ./label { Format }
 import ./samples { table_text }
 import ./source { Position }
 
@@ -12,7 +12,7 @@ const more_rows = """
 fn held(text: Str) -> Text {
   listed = allergens.parse("{table_text}\n{more_rows}")
   words = of(statement.parse(text, listed), listed)
-  label.text([Paragraph { role: :ingredients, words }], Room { width: 200, lines: none }).trim()
+  label.text([Paragraph { role: :ingredients, words }], Format { width: 200, lines: none }).trim()
 }
 
 test "a leading Ingredients is left out, with any colon" {

@@ -7,10 +7,10 @@ import ./review { Review }
 import ./statement { Paragraph }
 import ./tokens
 
-const open_bracket: List<Judged> = matching.unmarked(" (")
-const close_bracket: List<Judged> = matching.unmarked(")")
-const full_stop: List<Judged> = matching.unmarked(".")
-const contains_heading: List<Judged> = matching.unmarked("Contains:")
+const open_bracket: List<Judged> = matching.added_wording(" (")
+const close_bracket: List<Judged> = matching.added_wording(")")
+const full_stop: List<Judged> = matching.added_wording(".")
+const contains_heading: List<Judged> = matching.added_wording("Contains:")
 
 // A supplier's statement, and what the part's brackets hold of it.
 pub type Goods { pub readonly paragraphs: List<Paragraph>, pub readonly bracketed: List<Judged> }

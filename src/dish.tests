@@ -1,5 +1,5 @@
 import ./brackets
-import ./label { Room }
+import ./label { Format }
 import ./samples { sample_table, table_text }
 
 // Each part is its weight, its name and its statement, which is empty if it has none.
@@ -11,7 +11,7 @@ fn label_for(written: [(Grams, Str, Str)], rows: Str = table_text) -> Text {
     parts.push(Part { grams, name: parse_name(name, listed), goods })
   }
 
-  label.text(wording(parts, listed), Room { width: 200, lines: none })
+  label.text(wording(parts, listed), Format { width: 200, lines: none })
 }
 
 test "parts go heaviest first, with ties in the recipe's order" {
@@ -97,6 +97,6 @@ test "a damaged statement keeps to its own brackets, or gets no label" (edits: L
   goods = Goods(statement.parse(text, listed), listed) catch _ { return }
   expect brackets.depths(goods.bracketed.map(word => word.token)).size > 0
   part = Part { grams: 1, name: parse_name("Ham", listed), goods }
-  printed = label.text(wording([part], listed), Room { width: 10_000, lines: none })
+  printed = label.text(wording([part], listed), Format { width: 10_000, lines: none })
   expect printed.starts_with("Ham (") and printed.lines()[0].ends_with(").")
 }

@@ -25,7 +25,7 @@ pub fn Disagreement.message(self) -> Text {
 spec fn is_problem(problem: Problem, words: [Judged], at: Int, capitals_count: Bool) -> Bool {
   word = words.get(at) else return false
   token = word.token
-  is_emphasized = token.is_marked or (capitals_count and has_capitals_in_a_row(token.text))
+  is_emphasized = token.has_supplier_marks or (capitals_count and has_capitals_in_a_row(token.text))
   is_compared(words, at) and match problem {
     :plain_allergen(names) =>
       not is_emphasized and word.decider?.meaning is some(:allergen(listed)) and listed == names
@@ -36,12 +36,13 @@ spec fn is_problem(problem: Problem, words: [Judged], at: Int, capitals_count: B
   }
 }
 
-// Words are compared, but not the s of "goat's". So are marked numbers, but not percentages.
+// Words are compared, but not the s of "goat's". So are numbers that have the supplier's marks, but
+// not percentages.
 spec fn is_compared(words: [Judged], at: Int) -> Bool {
   token = words.get(at)?.token else return false
   if token.key == "s" and words.get(at - 1)?.token.key == "'" { return false }
   token.kind is :word
-    or (token.kind is :number and token.is_marked and words.get(at + 1)?.token.key != "%")
+    or (token.kind is :number and token.has_supplier_marks and words.get(at + 1)?.token.key != "%")
 }
 
 // The report gives the place and the wording of words[start..end].
@@ -92,7 +93,8 @@ pub fn disagreements(paragraphs: [Paragraph]) -> List<Disagreement> {
     }
   }
 
-  // If there's no report, the supplier made each allergen stand out, and marked no other food.
+  // If there's no report, the supplier made each allergen stand out, and put marks on no other
+  // food.
   claim if result.is_empty() {
     every paragraph in paragraphs {
       every word in paragraph.words { agrees(word) }
@@ -109,9 +111,9 @@ spec fn agrees(word: Judged) -> Bool {
   token = word.token
   if token.kind is not :word or token.key == "s" { return true }
   if word.is_allergen() {
-    token.is_marked or has_capitals_in_a_row(token.text)
+    token.has_supplier_marks or has_capitals_in_a_row(token.text)
   } else {
-    not (token.is_marked and vocabulary.may_name_food(token))
+    not (token.has_supplier_marks and vocabulary.may_name_food(token))
   }
 }
 
@@ -196,14 +198,15 @@ fn problem_with(words: [Judged], at: Int, capitals_count: Bool) -> Problem? {
   token = words[at].token
 
   // Some suppliers give an additive by its number alone, as in "preservative (<b>220</b>)".
-  is_marked_code = token.kind is :number and token.is_marked and words.get(at + 1)?.token.key != "%"
+  is_emphasized_code =
+    token.kind is :number and token.has_supplier_marks and words.get(at + 1)?.token.key != "%"
   is_possessive = token.key == "s" and words.get(at - 1)?.token.key == "'"
-  if is_possessive or not (token.kind is :word or is_marked_code) { return none }
-  is_emphasized = token.is_marked or (capitals_count and has_capitals_in_a_row(token.text))
+  if is_possessive or not (token.kind is :word or is_emphasized_code) { return none }
+  is_emphasized = token.has_supplier_marks or (capitals_count and has_capitals_in_a_row(token.text))
   match words[at].decider?.meaning {
     some(:allergen(names)) if not is_emphasized => :plain_allergen(names)
     some(:exception) if is_emphasized => :emphasized_exception
-    none if is_marked_code or (is_emphasized and vocabulary.may_name_food(token)) =>
+    none if is_emphasized_code or (is_emphasized and vocabulary.may_name_food(token)) =>
       :emphasized_unlisted
     else => none
   }

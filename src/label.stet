@@ -12,7 +12,7 @@ pub type Count = Int where it >= 1, "must be at least 1"
 pub type Style = marks | capitals
 
 // A label with no limit on its lines is cut from continuous paper.
-pub data Room { width: Count, lines: Count?, style: Style = :marks }
+pub data Format { width: Count, lines: Count?, style: Style = :marks }
 
 pub spec fn tokens_on(blocks: [List<Line>]) -> [Token] {
   blocks.flat_map(lines => lines.flat_map(line => line).map(word => word.token))
@@ -23,15 +23,15 @@ spec fn is_styled_as(words: [Judged], shown: [Judged], style: Style) -> Bool {
 }
 
 // Returns the lines of each paragraph.
-pub fn lay_out(paragraphs: [Paragraph], room: Room) -> List<List<Line>> {
+pub fn lay_out(paragraphs: [Paragraph], format: Format) -> List<List<Line>> {
   // Each paragraph has lines of its own, which hold all of its words, in order.
   claim if succeeds {
     result.size == paragraphs.size and every at, lines in result {
-      is_styled_as(paragraphs[at].words, lines.flat_map(line => line), room.style)
+      is_styled_as(paragraphs[at].words, lines.flat_map(line => line), format.style)
     }
   }
 
-  claim if succeeds and room.style is :marks {
+  claim if succeeds and format.style is :marks {
     tokens_on(result) == statement.tokens_of(paragraphs)
   }
 
@@ -41,30 +41,30 @@ pub fn lay_out(paragraphs: [Paragraph], room: Room) -> List<List<Line>> {
 
   claim if succeeds {
     every lines in result {
-      every line in lines { wrap.width_of(line) <= room.width }
+      every line in lines { wrap.width_of(line) <= format.width }
     }
   }
 
-  claim if succeeds and room.lines is some(most) { result.sum(lines => lines.size) <= most }
+  claim if succeeds and format.lines is some(most) { result.sum(lines => lines.size) <= most }
 
-  blocks = paragraphs.map(paragraph => lines_of(paragraph.words, room))
+  blocks = paragraphs.map(paragraph => lines_of(paragraph.words, format))
   needed = blocks.sum(lines => lines.size)
-  if room.lines is some(most) and needed > most { fail Review.too_long(needed, most) }
+  if format.lines is some(most) and needed > most { fail Review.too_long(needed, most) }
   blocks
 }
 
-fn lines_of(words: [Judged], room: Room) -> List<Line> {
+fn lines_of(words: [Judged], format: Format) -> List<Line> {
   claim if succeeds {
-    is_styled_as(words, result.flat_map(line => line), room.style)
+    is_styled_as(words, result.flat_map(line => line), format.style)
   }
 
   claim if succeeds {
-    every line in result { wrap.width_of(line) <= room.width }
+    every line in result { wrap.width_of(line) <= format.width }
   }
 
-  match room.style {
-    :marks => wrap.into_lines(words, room.width)
-    :capitals => wrap.into_lines(capitals.emphasize(words), room.width)
+  match format.style {
+    :marks => wrap.into_lines(words, format.width)
+    :capitals => wrap.into_lines(capitals.emphasize(words), format.width)
   }
 }
 
@@ -95,25 +95,25 @@ spec fn is_allergen_at(line: [Judged], at: Int) -> Bool {
   line.get(at) is some(word) and word.is_allergen()
 }
 
-pub fn text(paragraphs: [Paragraph], room: Room) -> Text {
+pub fn text(paragraphs: [Paragraph], format: Format) -> Text {
   claim if succeeds {
-    result.bytes == printed(lay_out(paragraphs, room), room.style)
+    result.bytes == printed(lay_out(paragraphs, format), format.style)
   }
 
   claim if succeeds and statement.tokens_of(paragraphs).size > 0 { result.bytes.last() == '\n' }
-  claim if fails { not (lay_out(paragraphs, room) succeeds) }
+  claim if fails { not (lay_out(paragraphs, format) succeeds) }
 
   var written = ""
-  blocks = lay_out(paragraphs, room)
-  proof ends_with_line_break(blocks, room.style)
+  blocks = lay_out(paragraphs, format)
+  proof ends_with_line_break(blocks, format.style)
   for done, lines in blocks {
-    invariant written.bytes == printed(blocks[..done], room.style)
+    invariant written.bytes == printed(blocks[..done], format.style)
 
     for at, line in lines {
       invariant written.bytes
-        == printed(blocks[..done], room.style) + printed_lines(lines[..at], room.style)
+        == printed(blocks[..done], format.style) + printed_lines(lines[..at], format.style)
 
-      written.add("{marked(line, room.style)}\n")
+      written.add("{line_text(line, format.style)}\n")
     }
   }
 
@@ -130,7 +130,7 @@ proof fn ends_with_line_break(blocks: [List<Line>], style: Style) {
 }
 
 // Marks are closed on the line that opened them, since a scale may print each line by itself.
-fn marked(line: Line, style: Style) -> Text {
+fn line_text(line: Line, style: Style) -> Text {
   claim result.bytes == printed_words(line, line.size, style)
 
   var written = "", is_open = false

@@ -3,7 +3,7 @@ import ./emphasis
 import ./samples { sample_table }
 
 fn label_for(wording: Str, width: Count, lines: Count? = none) -> Text {
-  text(statement.parse(wording, sample_table()), Room { width, lines })
+  text(statement.parse(wording, sample_table()), Format { width, lines })
 }
 
 test "marks take no room, and are closed on each line" {
@@ -69,6 +69,6 @@ test "damaged input doesn't crash or hang the program" (changes: List<(u16, u8?)
   tasks.isolated(limits: tasks.Limits { cpu: :total(1s), memory: 1 << 28 }, () => {
     paragraphs = statement.parse(input, sample_table()) catch _ { return }
     _ = emphasis.disagreements(paragraphs)
-    _ = text(paragraphs, Room { width: 20, lines: none }) catch _ { return }
+    _ = text(paragraphs, Format { width: 20, lines: none }) catch _ { return }
   })
 }

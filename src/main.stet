@@ -7,7 +7,7 @@ import ./allergens { Table }
 import ./brackets
 import ./dish { Goods }
 import ./emphasis { Disagreement }
-import ./label { Room }
+import ./label { Format }
 import ./recipe { Entry }
 import ./source
 import ./statement
@@ -64,7 +64,7 @@ fn read_table(file: cli.File) -> Table? {
   }
 }
 
-fn process(file: cli.File?, goods: cli.File?, listed: Table, room: Room) -> Outcome {
+fn process(file: cli.File?, goods: cli.File?, listed: Table, format: Format) -> Outcome {
   claim if result is :ready | :disagrees {
     if goods is none {
       any print_label(_, _, _, _) returned outcome { outcome == result }
@@ -81,11 +81,11 @@ fn process(file: cli.File?, goods: cli.File?, listed: Table, room: Room) -> Outc
     return :failed
   }
 
-  if goods is some(folder) { return process_recipe(name, bytes, folder, listed, room) }
-  print_label(name, bytes, listed, room) catch reason { send_for_review(name, reason.message()) }
+  if goods is some(folder) { return process_recipe(name, bytes, folder, listed, format) }
+  print_label(name, bytes, listed, format) catch reason { send_for_review(name, reason.message()) }
 }
 
-fn print_label(name: Str, bytes: [u8], listed: Table, room: Room) -> Outcome {
+fn print_label(name: Str, bytes: [u8], listed: Table, format: Format) -> Outcome {
   // A statement that goes for review gets no label, not even a part of one.
   claim if fails { Console.print never called }
 
@@ -94,13 +94,13 @@ fn print_label(name: Str, bytes: [u8], listed: Table, room: Room) -> Outcome {
   claim if succeeds {
     bytes.utf8() is some(text)
       and brackets.is_balanced_text(text)
-      and label.lay_out(statement.parse(bytes, listed), room) returns blocks
-      and io.printed() == label.printed(blocks, room.style)
+      and label.lay_out(statement.parse(bytes, listed), format) returns blocks
+      and io.printed() == label.printed(blocks, format.style)
       and statement.spell_out(
         statement.tokens_of(statement.parse(bytes, listed)),
         source.characters(text),
       )
-      and (room.style is :capitals
+      and (format.style is :capitals
         or statement.spell_out(label.tokens_on(blocks), source.characters(text)))
   }
 
@@ -122,11 +122,17 @@ fn print_label(name: Str, bytes: [u8], listed: Table, room: Room) -> Outcome {
   paragraphs = statement.parse(bytes, listed)
   disagreements = emphasis.disagreements(paragraphs)
   report(name, disagreements)
-  Console.print(label.text(paragraphs, room).trim_suffix("\n"))
+  Console.print(label.text(paragraphs, format).trim_suffix("\n"))
   if disagreements.is_empty() { :ready } else { :disagrees }
 }
 
-fn process_recipe(name: Str, bytes: [u8], folder: cli.File, listed: Table, room: Room) -> Outcome {
+fn process_recipe(
+  name: Str,
+  bytes: [u8],
+  folder: cli.File,
+  listed: Table,
+  format: Format,
+) -> Outcome {
   // A label is printed only when each of the recipe's lines has given its part.
   claim before print_dish(parts, _, _) {
     parts.size == recipe.lines(bytes).size
@@ -162,7 +168,7 @@ fn process_recipe(name: Str, bytes: [u8], folder: cli.File, listed: Table, room:
   }
 
   if worst is :needs_review | :failed { return worst }
-  print_dish(parts, listed, room) catch reason {
+  print_dish(parts, listed, format) catch reason {
     return send_for_review(name, reason.message_for_dish())
   }
 
@@ -235,14 +241,14 @@ fn read_goods(place: Str, named: Text?, folder: cli.File, listed: Table) -> (Goo
   }
 }
 
-fn print_dish(parts: [dish.Part], listed: Table, room: Room) {
+fn print_dish(parts: [dish.Part], listed: Table, format: Format) {
   claim if fails { Console.print never called }
   claim if succeeds {
-    label.lay_out(dish.wording(parts, listed), room) returns blocks
-      and io.printed() == label.printed(blocks, room.style)
+    label.lay_out(dish.wording(parts, listed), format) returns blocks
+      and io.printed() == label.printed(blocks, format.style)
   }
 
-  Console.print(label.text(dish.wording(parts, listed), room).trim_suffix("\n"))
+  Console.print(label.text(dish.wording(parts, listed), format).trim_suffix("\n"))
 }
 
 fn report(name: Str, disagreements: [Disagreement]) {
@@ -264,13 +270,15 @@ fn main() -> u8 {
   options = cli.read<Options>("deli-label") catch e { return cli.report(e) }
   listed = read_table(options.allergens) else return Outcome.failed.exit_code
   style: label.Style = if options.capitals { :capitals } else { :marks }
-  room = Room { width: options.width, lines: options.lines, style }
-  if options.files.is_empty() { return process(none, options.goods, listed, room).exit_code }
+  format = Format { width: options.width, lines: options.lines, style }
+  if options.files.is_empty() {
+    return process(none, options.goods, listed, format).exit_code
+  }
 
   var worst = Outcome.ready
   for at, file in options.files {
     if options.files.size > 1 { print_heading(file, at == 0) }
-    worst = worse(worst, process(file, options.goods, listed, room))
+    worst = worse(worst, process(file, options.goods, listed, format))
   }
 
   worst.exit_code

@@ -34,7 +34,7 @@ fn may_start_wording(c: Char) -> Bool {
   source.is_letter(c) or c is '0'..='9' | '(' | '[' | '{' | '"' | '“' | '‘'
 }
 
-// Removes the marks, and sets `is_marked` on what they enclosed.
+// Removes the marks, and sets `has_supplier_marks` on what they enclosed.
 pub fn strip(characters: [Character]) -> List<Character> {
   // Apart from tags, asterisks and underscores, no character is lost, added or moved.
   claim if succeeds {
@@ -82,7 +82,7 @@ fn without_tags(characters: [Character]) -> List<Character> {
       if tag.closes { _ = open_tags.swap_remove(tag.name) } else { open_tags.add(tag.name) }
       at += tag.size
     } else {
-      kept.push(Character { ..characters[at], is_marked: not open_tags.is_empty() })
+      kept.push(Character { ..characters[at], has_supplier_marks: not open_tags.is_empty() })
       at += 1
     }
   }
@@ -126,7 +126,7 @@ fn without_pairs(take characters: List<Character>) -> List<Character> {
     }
 
     for at in pair.open..pair.close + pair.size {
-      characters[at].is_marked = true
+      characters[at].has_supplier_marks = true
       if at < pair.open + pair.size or at >= pair.close { is_mark[at] = true }
     }
   }

@@ -1,8 +1,12 @@
 // Shows what was marked between square brackets.
 fn stripped(text: Str) -> Text {
-  runs = strip(source.characters(text)).chunks_by(character => character.is_marked)
+  runs = strip(source.characters(text)).chunks_by(character => character.has_supplier_marks)
   runs
-    .map(run => if run[0].is_marked { "[{source.text_of(run)}]" } else { source.text_of(run) })
+    .map(run => if run[0].has_supplier_marks {
+      "[{source.text_of(run)}]"
+    } else {
+      source.text_of(run)
+    })
     .join("")
 }
 

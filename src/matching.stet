@@ -17,7 +17,7 @@ pub fn Judged.with_gap(self, gap: Gap) -> Judged {
 }
 
 // Wording that the program adds to a label, which is never marked.
-pub fn unmarked(text: Str) -> List<Judged> {
+pub fn added_wording(text: Str) -> List<Judged> {
   tokens.of_text(text).map(token => Judged { token, decider: none })
 }
 

@@ -9,7 +9,7 @@ pub Position is Shown {
   fn text(self) -> Text { "{@line}:{@column}" }
 }
 
-pub data Character { value: Char, position: Position, is_marked: Bool = false }
+pub data Character { value: Char, position: Position, has_supplier_marks: Bool = false }
 
 pub spec fn values(run: [Character]) -> [Char] { run.map(character => character.value) }
 

@@ -1,7 +1,7 @@
 import unicode
 import ./samples { sample_table }
 import ./source { Position }
-import ./suppliers { Parts }
+import ./suppliers { Fillings }
 
 // Each paragraph's role and allergens, under the sample table.
 pub fn allergens_by_role(bytes: [u8]) -> Text {
@@ -87,8 +87,8 @@ test "a list that's wrapped at any one space keeps its allergens" {
   }
 }
 
-test "a drawn statement gets no label once any of its brackets is lost" (parts: Parts) {
-  text = suppliers.draft_of(parts).statement
+test "a drawn statement gets no label once any of its brackets is lost" (fillings: Fillings) {
+  text = suppliers.draft_of(fillings).statement
   listed = sample_table()
   for at, byte in text.bytes {
     if not "()[]\{}".has(byte) { continue }

@@ -42,20 +42,20 @@ pub data Mention { food: Food, style: Style, note: Note }
 // What comes between an ingredient and the one before it.
 pub type Link = comma | new_line | open(Bracket) | close
 
-pub data Part { first: Mention, others: List<(Link, Mention)>, trace_of: Mention? }
-pub type Parts = List<Part> where 1 <= it.size <= 3
+pub data Filling { first: Mention, others: List<(Link, Mention)>, trace_of: Mention? }
+pub type Fillings = List<Filling> where 1 <= it.size <= 3
 pub type Width = Int where 8 <= it <= 60
 
 // `paragraphs` has the wording that has to start on a new line, with tildes as in Food.
 pub data Draft { statement: Text = "", paragraphs: List<Text> = [], misemphasized: Int = 0 }
 
-pub fn draft_of(parts: [Part]) -> Draft {
+pub fn draft_of(fillings: [Filling]) -> Draft {
   var draft = Draft {}
-  for part in parts {
+  for filling in fillings {
     draft.start_paragraph("\n\n", "Filling: ")
-    draft.add_list(part)
+    draft.add_list(filling)
     draft.add(". *Organic **Fair trade.")
-    if part.trace_of is some(mention) {
+    if filling.trace_of is some(mention) {
       draft.start_paragraph(" ", "May contain ")
       draft.add_mention(mention)
       draft.add(".")
@@ -65,10 +65,10 @@ pub fn draft_of(parts: [Part]) -> Draft {
   draft
 }
 
-fn Draft.add_list(edit self, part: Part) {
+fn Draft.add_list(edit self, filling: Filling) {
   var still_open = List<Bracket>()
-  @add_mention(part.first)
-  for (link, mention) in part.others {
+  @add_mention(filling.first)
+  for (link, mention) in filling.others {
     match link {
       :comma => @add(", ")
       :new_line => @add_as(",\r\n  ", ", ")

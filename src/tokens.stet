@@ -17,7 +17,7 @@ pub data Token {
   kind: Kind,
   gap: Gap,
   position: Position,
-  is_marked: Bool,  // the supplier put emphasis marks around some of it
+  has_supplier_marks: Bool,  // around any of it, as emphasis
 }
 
 pub fn Token.is_separator(self) -> Bool { @key == "," or @key == ";" }
@@ -93,7 +93,7 @@ pub fn split(characters: [Character]) -> List<Token> {
     prove bracket_kinds(chars_of(text)) == only_brackets([kind])
     prove bracket_kinds(values(characters)[..end])
       == bracket_kinds(values(characters)[..at]) + only_brackets([kind])
-    is_marked = characters[at..end].any(character => character.is_marked)
+    has_supplier_marks = characters[at..end].any(character => character.has_supplier_marks)
     columns = unicode.display_width(text)
     token = Token {
       key: key_of(text),
@@ -102,7 +102,7 @@ pub fn split(characters: [Character]) -> List<Token> {
       kind,
       gap,
       position: first.position,
-      is_marked,
+      has_supplier_marks,
     }
 
     prove only_brackets(kinds(found + [token]))

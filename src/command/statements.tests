@@ -2,7 +2,7 @@
 import server/scenarios { CommandResult }
 import ../main { run }
 import ../samples { table_text }
-import ../suppliers { Parts, Width }
+import ../suppliers { Fillings, Width }
 
 test "disagreements are reported, and the label follows the table" with scenarios {
   expect run("", "COCOA BUTTER, cream,\n**lupin**", rows: table_text) == CommandResult {
@@ -88,10 +88,10 @@ test "hyphens and blank lines that hide nothing keep their label" with scenarios
 }
 
 test "a drawn statement gets exactly its label, and a report for each disagreement" (
-  parts: Parts,
+  fillings: Fillings,
   width: Width,
 ) with scenarios {
-  draft = suppliers.draft_of(parts)
+  draft = suppliers.draft_of(fillings)
   for option in ["", "--capitals"] {
     ran = run("-w {width} {option}", draft.statement, rows: table_text)
     expected = draft.label(width, has_bold: option == "")
