@@ -68,8 +68,8 @@ test "the pieces of a mark never join up, whatever is taken out between them" {
     text = "Oil, salt {mark[..at]}{between}{mark[at..]}{between} egg"
     paragraphs = statement.parse(text, listed) catch _ { continue }
     expect not has_mark(label.text(paragraphs, format))
-    goods = dish.Goods(paragraphs, listed) catch :attached_warning(_) { continue }
-    part = dish.Part { grams: 1, name: dish.parse_name("Dip", listed), goods }
+    supplied = dish.SuppliedStatement(paragraphs, listed) catch :attached_warning(_) { continue }
+    part = dish.Part { grams: 1, name: dish.parse_name("Dip", listed), supplied }
     expect not has_mark(label.text(dish.wording([part], listed), format))
   }
 }

@@ -13,18 +13,21 @@ const full_stop: List<Judged> = matching.added_wording(".")
 const contains_heading: List<Judged> = matching.added_wording("Contains:")
 
 // A supplier's statement, and what the part's brackets hold of it.
-pub type Goods { pub readonly paragraphs: List<Paragraph>, pub readonly bracketed: List<Judged> }
+pub type SuppliedStatement {
+  pub readonly paragraphs: List<Paragraph>,
+  pub readonly bracketed: List<Judged>,
+}
 
-pub fn Goods.new(take paragraphs: List<Paragraph>, listed: Table) -> Goods {
+pub fn SuppliedStatement.new(take paragraphs: List<Paragraph>, listed: Table) -> SuppliedStatement {
   claim if succeeds {
     result.paragraphs == old paragraphs and result.bracketed == contents.of(old paragraphs, listed)
   }
 
   bracketed = contents.of(paragraphs, listed)
-  Goods { paragraphs, bracketed }
+  SuppliedStatement { paragraphs, bracketed }
 }
 
-pub data Part { grams: Grams, name: Paragraph, goods: Goods? }
+pub data Part { grams: Grams, name: Paragraph, supplied: SuppliedStatement? }
 
 pub fn parse_name(text: Str, listed: Table) -> Paragraph {
   claim if succeeds { statement.parse(text, listed) == [result] }
@@ -50,8 +53,8 @@ spec fn with_commas(items: [List<Judged>]) -> [(Text, Bool)] {
 
 spec fn has_allergen(part: Part, listed: Table, name: Text) -> Bool {
   matching.has_allergen(part.name.words, listed, name)
-    or (part.goods is some(goods)
-      and any paragraph in goods.paragraphs { lists(paragraph, listed, name) })
+    or (part.supplied is some(supplied)
+      and any paragraph in supplied.paragraphs { lists(paragraph, listed, name) })
 }
 
 spec fn lists(paragraph: Paragraph, listed: Table, name: Text) -> Bool {
@@ -74,7 +77,7 @@ spec fn gives_warnings(paragraphs: [Paragraph], parts: [Part]) -> Bool {
 }
 
 spec fn has_warning(part: Part, warning: Paragraph) -> Bool {
-  warning.role is :warning and part.goods is some(goods) and goods.paragraphs.has(warning)
+  warning.role is :warning and part.supplied is some(supplied) and supplied.paragraphs.has(warning)
 }
 
 // The parts, then any "Contains:" line, then each warning.
@@ -115,20 +118,20 @@ fn heaviest_first(parts: [Part]) -> List<Part> {
 }
 
 fn Part.warnings(self) -> List<Paragraph> {
-  goods = @goods else return []
-  goods.paragraphs.filter(paragraph => paragraph.role is :warning)
+  supplied = @supplied else return []
+  supplied.paragraphs.filter(paragraph => paragraph.role is :warning)
 }
 
 fn Part.words(self) -> List<Judged> {
   claim shown(result)
-    == if @goods is some(goods) {
-      shown(@name.words) + [("(", false)] + shown(goods.bracketed) + [(")", false)]
+    == if @supplied is some(supplied) {
+      shown(@name.words) + [("(", false)] + shown(supplied.bracketed) + [(")", false)]
     } else {
       shown(@name.words)
     }
 
-  goods = @goods else return @name.words
-  @name.words + open_bracket + goods.bracketed + close_bracket
+  supplied = @supplied else return @name.words
+  @name.words + open_bracket + supplied.bracketed + close_bracket
 }
 
 fn list_parts(parts: [Part]) -> List<Judged> { as_sentence(parts.map(part => part.words())) }
@@ -138,12 +141,12 @@ fn Part.allergens(self, listed: Table) -> List<Text> {
   claim every name in result { listed.names.has(allergens.caseless(name)) }
 
   var found = matching.allergen_names(@name.words, listed)
-  goods = @goods else return found
-  for at, paragraph in goods.paragraphs {
+  supplied = @supplied else return found
+  for at, paragraph in supplied.paragraphs {
     invariant every name: Text {
       found.has(name)
         == (matching.has_allergen(@name.words, listed, name)
-          or any done in 0..at { lists(goods.paragraphs[done], listed, name) })
+          or any done in 0..at { lists(supplied.paragraphs[done], listed, name) })
     }
 
     if paragraph.role is :ingredients {

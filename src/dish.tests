@@ -7,8 +7,13 @@ fn label_for(written: [(Grams, Str, Str)], rows: Str = table_text) -> Text {
   listed = allergens.parse(rows)
   var parts = List<Part>()
   for (grams, name, text) in written {
-    goods: Goods? = if text == "" { none } else { Goods(statement.parse(text, listed), listed) }
-    parts.push(Part { grams, name: parse_name(name, listed), goods })
+    supplied: SuppliedStatement? = if text == "" {
+      none
+    } else {
+      SuppliedStatement(statement.parse(text, listed), listed)
+    }
+
+    parts.push(Part { grams, name: parse_name(name, listed), supplied })
   }
 
   label.text(wording(parts, listed), Format { width: 200, lines: none })
@@ -94,9 +99,9 @@ test "a damaged statement keeps to its own brackets, or gets no label" (edits: L
   var text = "Ingredients: egg (2% [nut]), salt. Contains: MILK and soy.\n\nOil (may contain nuts)."
   for (position, scrap) in edits { text.insert(Int(position) % (text.size + 1), scrap.text) }
   listed = sample_table()
-  goods = Goods(statement.parse(text, listed), listed) catch _ { return }
-  expect brackets.depths(goods.bracketed.map(word => word.token)).size > 0
-  part = Part { grams: 1, name: parse_name("Ham", listed), goods }
+  supplied = SuppliedStatement(statement.parse(text, listed), listed) catch _ { return }
+  expect brackets.depths(supplied.bracketed.map(word => word.token)).size > 0
+  part = Part { grams: 1, name: parse_name("Ham", listed), supplied }
   printed = label.text(wording([part], listed), Format { width: 10_000, lines: none })
   expect printed.starts_with("Ham (") and printed.lines()[0].ends_with(").")
 }

@@ -5,7 +5,7 @@ import printf
 import system
 import ./allergens { Table }
 import ./brackets
-import ./dish { Goods }
+import ./dish { SuppliedStatement }
 import ./emphasis { Disagreement }
 import ./label { Format }
 import ./recipe { Entry }
@@ -21,7 +21,7 @@ data Options {
   allergens: cli.File,  // the store's table of phrases and exceptions
   width: label.Count = 40,  // how many columns the label has
   lines: label.Count?,  // how many lines the label holds
-  goods: cli.File?,  // read recipes instead, whose parts' statements are in this folder
+  goods_folder: cli.File?,  // read recipes instead, whose parts' statements are in this folder
   capitals: Bool,  // emphasize allergens by capitals and not marks, for a scale that has no bold
 }
 
@@ -30,7 +30,7 @@ Options is cli.Cli {
   allergens as "-a --allergens TABLE",
   width as "-w --width",
   lines as "-l --lines",
-  goods as "--goods FOLDER"
+  goods_folder as "--goods FOLDER"
 }
 
 // A run exits with the code of its worst outcome, and these go from best to worst.
@@ -64,9 +64,9 @@ fn read_table(file: cli.File) -> Table? {
   }
 }
 
-fn process(file: cli.File?, goods: cli.File?, listed: Table, format: Format) -> Outcome {
+fn process(file: cli.File?, goods_folder: cli.File?, listed: Table, format: Format) -> Outcome {
   claim if result is :ready | :disagrees {
-    if goods is none {
+    if goods_folder is none {
       any print_label(_, _, _, _) returned outcome { outcome == result }
     } else {
       any process_recipe(_, _, _, _, _) returned outcome { outcome == result }
@@ -81,7 +81,7 @@ fn process(file: cli.File?, goods: cli.File?, listed: Table, format: Format) -> 
     return :failed
   }
 
-  if goods is some(folder) { return process_recipe(name, bytes, folder, listed, format) }
+  if goods_folder is some(folder) { return process_recipe(name, bytes, folder, listed, format) }
   print_label(name, bytes, listed, format) catch reason { send_for_review(name, reason.message()) }
 }
 
@@ -146,7 +146,7 @@ fn process_recipe(
   }
 
   claim if result is :ready {
-    every read_goods(_, _, _, _) returned found { found.1 is :ready }
+    every read_supplied(_, _, _, _) returned found { found.1 is :ready }
   }
 
   lines = recipe.lines(bytes)
@@ -180,7 +180,7 @@ spec fn is_part_for(part: dish.Part, line: Entry?, listed: Table) -> Bool {
     and part.grams == entry.grams
     and dish.parse_name(entry.name, listed) returns name
     and part.name == name
-    and (part.goods is none) == (entry.file is none)
+    and (part.supplied is none) == (entry.file is none)
 }
 
 fn add_part(
@@ -201,22 +201,27 @@ fn add_part(
     return :failed
   }
 
-  (goods, outcome) = read_goods(place, entry.file, folder, listed)
+  (supplied, outcome) = read_supplied(place, entry.file, folder, listed)
   name = dish.parse_name(entry.name, listed) catch reason {
     return worse(outcome, send_for_review("{place}: the name \"{entry.name}\"", reason.message()))
   }
 
-  parts.push(dish.Part { grams: entry.grams, name, goods })
+  parts.push(dish.Part { grams: entry.grams, name, supplied })
   outcome
 }
 
-fn read_goods(place: Str, named: Text?, folder: cli.File, listed: Table) -> (Goods?, Outcome) {
+fn read_supplied(
+  place: Str,
+  named: Text?,
+  folder: cli.File,
+  listed: Table,
+) -> (SuppliedStatement?, Outcome) {
   claim if result.1 is :ready | :disagrees { (result.0 is none) == (named is none) }
 
   // Each disagreement is reported, and a part that has one is never called ready.
-  claim if result.0 is some(goods) {
-    (any report(_, all) returned _ { all == emphasis.disagreements(goods.paragraphs) })
-      and (result.1 is :ready) == emphasis.disagreements(goods.paragraphs).is_empty()
+  claim if result.0 is some(supplied) {
+    (any report(_, all) returned _ { all == emphasis.disagreements(supplied.paragraphs) })
+      and (result.1 is :ready) == emphasis.disagreements(supplied.paragraphs).is_empty()
   }
 
   file = named else return (none, :ready)
@@ -235,7 +240,10 @@ fn read_goods(place: Str, named: Text?, folder: cli.File, listed: Table) -> (Goo
     paragraphs = statement.parse(bytes, listed)
     disagreements = emphasis.disagreements(paragraphs)
     report(name, disagreements)
-    (Goods(paragraphs, listed), if disagreements.is_empty() { :ready } else { :disagrees })
+    (
+      SuppliedStatement(paragraphs, listed),
+      if disagreements.is_empty() { :ready } else { :disagrees },
+    )
   } catch reason {
     (none, send_for_review("{place}: {name}", reason.message()))
   }
@@ -272,13 +280,13 @@ fn main() -> u8 {
   style: label.Style = if options.capitals { :capitals } else { :marks }
   format = Format { width: options.width, lines: options.lines, style }
   if options.files.is_empty() {
-    return process(none, options.goods, listed, format).exit_code
+    return process(none, options.goods_folder, listed, format).exit_code
   }
 
   var worst = Outcome.ready
   for at, file in options.files {
     if options.files.size > 1 { print_heading(file, at == 0) }
-    worst = worse(worst, process(file, options.goods, listed, format))
+    worst = worse(worst, process(file, options.goods_folder, listed, format))
   }
 
   worst.exit_code
