@@ -6,9 +6,10 @@ import system
 import ./allergens { Table }
 import ./brackets
 import ./dish { SuppliedStatement }
-import ./emphasis { Disagreement }
+import ./emphasis
 import ./label { Format }
 import ./recipe { Entry }
+import ./reports { Outcome, Reported, complain, report, send_for_review, worse }
 import ./source
 import ./statement
 
@@ -31,25 +32,6 @@ Options is cli.Cli {
   width as "-w --width",
   lines as "-l --lines",
   goods_folder as "--goods FOLDER"
-}
-
-// A run exits with the code of its worst outcome, and these go from best to worst.
-table Outcome  | exit_code: u8 {
-  ready        | 0
-  disagrees    | 1
-  needs_review | 3
-  failed       | 2
-}
-
-fn worse(a: Outcome, b: Outcome) -> Outcome {
-  if Int(b) > Int(a) { b } else { a }
-}
-
-fn complain(message: Str) { Log.line("{system.unquoted_line(message)}") }
-
-fn send_for_review(name: Str, reason: Str) -> Outcome {
-  complain("{name}: needs review: {reason}")
-  :needs_review
 }
 
 fn read_table(file: cli.File) -> Table? {
@@ -119,11 +101,9 @@ fn print_label(name: Str, bytes: [u8], listed: Table, format: Format) -> Outcome
     }
   }
 
-  paragraphs = statement.parse(bytes, listed)
-  disagreements = emphasis.disagreements(paragraphs)
-  report(name, disagreements)
+  Reported { paragraphs, outcome } = reports.parse_and_report(name, bytes, listed)
   Console.print(label.text(paragraphs, format).trim_suffix("\n"))
-  if disagreements.is_empty() { :ready } else { :disagrees }
+  outcome
 }
 
 fn process_recipe(
@@ -237,13 +217,8 @@ fn read_supplied(
   }
 
   {
-    paragraphs = statement.parse(bytes, listed)
-    disagreements = emphasis.disagreements(paragraphs)
-    report(name, disagreements)
-    (
-      SuppliedStatement(paragraphs, listed),
-      if disagreements.is_empty() { :ready } else { :disagrees },
-    )
+    Reported { paragraphs, outcome } = reports.parse_and_report(name, bytes, listed)
+    (SuppliedStatement(paragraphs, listed), outcome)
   } catch reason {
     (none, send_for_review("{place}: {name}", reason.message()))
   }
@@ -257,12 +232,6 @@ fn print_dish(parts: [dish.Part], listed: Table, format: Format) {
   }
 
   Console.print(label.text(dish.wording(parts, listed), format).trim_suffix("\n"))
-}
-
-fn report(name: Str, disagreements: [Disagreement]) {
-  claim Log.line.calls.size == disagreements.size
-
-  for found in disagreements { complain("{name}:{found.position}: {found.message()}") }
 }
 
 fn print_heading(file: cli.File, is_first: Bool) {

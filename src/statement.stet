@@ -27,6 +27,8 @@ spec fn section_of(paragraph: Paragraph) -> Section {
 
 // The tokens have just these characters, in order, apart from white space and what may be a mark.
 pub spec fn spell_out(run: [Token], characters: [Character]) -> Bool {
+  opaque
+
   markup.unstarred(tokens.chars_in(run))
     == source.unspaced(markup.unstarred(markup.untagged(source.values(characters))))
 }
