@@ -2,13 +2,13 @@
 import cli
 import io
 import printf
-import system
 import ./allergens { Table }
 import ./brackets
-import ./dish { SuppliedStatement }
+import ./dish
 import ./emphasis
+import ./gathering { Gathered }
 import ./label { Format }
-import ./recipe { Entry }
+import ./recipe
 import ./reports { Outcome, Reported, complain, report, send_for_review, worse }
 import ./source
 import ./statement
@@ -115,8 +115,7 @@ fn process_recipe(
 ) -> Outcome {
   // A label is printed only when each of the recipe's lines has given its part.
   claim before print_dish(parts, _, _) {
-    parts.size == recipe.lines(bytes).size
-      and every at, line in recipe.lines(bytes) { is_part_for(parts[at], line.entry, listed) }
+    gathering.are_parts_of(parts, recipe.lines(bytes), listed)
   }
 
   claim if result is :ready | :disagrees {
@@ -126,102 +125,16 @@ fn process_recipe(
   }
 
   claim if result is :ready {
-    every read_supplied(_, _, _, _) returned found { found.1 is :ready }
+    every gathering.load(_, _, _, _) returned loaded { loaded.outcome is :ready }
   }
 
-  lines = recipe.lines(bytes)
-  if lines.is_empty() {
-    complain("deli-label: {name}: the recipe has no parts")
-    return :failed
-  }
-
-  // This carries on past a bad part, so that one run tells of them all.
-  var parts = List<dish.Part>(), worst = Outcome.ready
-  for at, line in lines {
-    invariant if worst is :ready | :disagrees {
-      parts.size == at
-        and every done in 0..at { is_part_for(parts[done], lines[done].entry, listed) }
-    }
-
-    outcome = add_part(edit parts, "{name}: line {line.number}", line.entry, folder, listed)
-    worst = worse(worst, outcome)
-  }
-
-  if worst is :needs_review | :failed { return worst }
+  Gathered { parts, outcome } = gathering.gather(name, bytes, folder, listed)
+  if outcome is :needs_review | :failed { return outcome }
   print_dish(parts, listed, format) catch reason {
     return send_for_review(name, reason.message_for_dish())
   }
 
-  worst
-}
-
-spec fn is_part_for(part: dish.Part, line: Entry?, listed: Table) -> Bool {
-  line is some(entry)
-    and part.grams == entry.grams
-    and dish.parse_name(entry.name, listed) returns name
-    and part.name == name
-    and (part.supplied is none) == (entry.file is none)
-}
-
-fn add_part(
-  edit parts: List<dish.Part>,
-  place: Str,
-  line: Entry?,
-  folder: cli.File,
-  listed: Table,
-) -> Outcome {
-  claim if result is :ready | :disagrees {
-    parts.last() is some(part) and parts == old parts + [part] and is_part_for(part, line, listed)
-  }
-
-  entry = line else {
-    complain(
-      "deli-label: {place}: expected \"GRAMS NAME\" or \"GRAMS NAME: FILE\", where a weight is 1 or more whole grams with no unit"
-    )
-    return :failed
-  }
-
-  (supplied, outcome) = read_supplied(place, entry.file, folder, listed)
-  name = dish.parse_name(entry.name, listed) catch reason {
-    return worse(outcome, send_for_review("{place}: the name \"{entry.name}\"", reason.message()))
-  }
-
-  parts.push(dish.Part { grams: entry.grams, name, supplied })
   outcome
-}
-
-fn read_supplied(
-  place: Str,
-  named: Text?,
-  folder: cli.File,
-  listed: Table,
-) -> (SuppliedStatement?, Outcome) {
-  claim if result.1 is :ready | :disagrees { (result.0 is none) == (named is none) }
-
-  // Each disagreement is reported, and a part that has one is never called ready.
-  claim if result.0 is some(supplied) {
-    (any report(_, all) returned _ { all == emphasis.disagreements(supplied.paragraphs) })
-      and (result.1 is :ready) == emphasis.disagreements(supplied.paragraphs).is_empty()
-  }
-
-  file = named else return (none, :ready)
-  name: Text = if file.starts_with("/") { file } else { "{folder.text().trim_suffix("/")}/{file}" }
-  bytes = io.read(folder.path().resolve_inside(file)) catch e {
-    reason = match e {
-      system.OutsideError(_) => "it isn't a path inside the folder"
-      io.Error(error) => "{error.reason}"
-    }
-
-    complain("deli-label: {place}: {name}: {reason}")
-    return (none, :failed)
-  }
-
-  {
-    Reported { paragraphs, outcome } = reports.parse_and_report(name, bytes, listed)
-    (SuppliedStatement(paragraphs, listed), outcome)
-  } catch reason {
-    (none, send_for_review("{place}: {name}", reason.message()))
-  }
 }
 
 fn print_dish(parts: [dish.Part], listed: Table, format: Format) {
