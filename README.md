@@ -94,18 +94,41 @@ It works for a statement, for a batch and with `--goods`, where it also covers t
 
 Each of these can give a wrong label with exit code 0, so read a new label before you use it.
 
-- **A warning in wording that the program doesn't know stays with the ingredients, and isn't reported.** "Pork, salt. Could have touched NUTS." comes out as one line.
-- **An exception reaches across a line break,** since suppliers wrap their text. If "Sugar, cocoa" and "butter, salt." are two lines that lack a comma between them, they're read as cocoa butter, and the butter isn't marked.
-- **A hyphen in the table doesn't cover every spelling.** "ground-nut" there doesn't find "groundnut", and "sulphur - dioxide" doesn't find "sulphur dioxide", so list those too.
-- **A soft hyphen is invisible unless it ends a line,** so it isn't read across. With one before its space, "al monds" is two words, and isn't marked.
-- **A warning needn't end with a full stop,** so it can end in the wrong place. If the line "May contain NUTS," is followed by "sugar, water.", those ingredients are printed as part of the warning. If "May contain NUTS" is followed by a blank line and "EGG", the egg is printed as an ingredient.
-- **An ingredient in a warning's brackets can be taken for part of the warning,** if they have no semicolon and either have no comma or begin with "may", or if a full stop comes before them. In "pesto (made in our kitchen from basil and CASHEWS)." and "chocolate (may contain NUTS, sugar, MILK).", every food in the brackets is printed with the warning, and is left off a dish's "Contains:" line.
-- **A dish's "Contains:" line counts every mention outside a warning.** Even "Free from nuts" puts nuts on it, and so does a warning in wording that the program doesn't know.
-- **Capitals can't make every allergen stand out.** With `--capitals`, an allergen such as "E220" looks no different from "E330", and one in a script that has no capitals is printed as it was written.
+**In the table**
+- `#` ends a row, so "Yellow #5, E102" loses E102.
+- A range, an "and" or tabs make one phrase. "E220-E228" doesn't find E220, and "cashew and walnut" doesn't find walnut.
+- A second `-a` replaces the first.
+- Punctuation must match, so "E220" doesn't find "E.220".
+- A hyphen doesn't cover every spelling. "ground-nut" doesn't find "groundnut", and "sulphur - dioxide" doesn't find "sulphur dioxide", so list those too.
+- A longer phrase gives only its own allergens. If "almond milk" is a nut, "almond milk chocolate" has no milk.
+
+**In pasted text**
+- A zero-width space joins two words, as in "skimmedmilk". A soft hyphen before a space leaves one in two, as in "al monds". Neither is marked.
+- Tabs and bullets aren't commas, so an exception or a warning reaches across them.
+- An exception reaches across a line break too. The lines "Sugar, cocoa" and "butter, salt." are read as cocoa butter.
+- Damaged or cut text gets a label, as "crÃ¨me" and "Rice, salt. Contains:" do.
+- HTML comments and the outer marks of `**_milk_**` are printed.
+
+**In warnings**
+- One in wording that the program doesn't know, such as "Could have touched NUTS.", stays with the ingredients.
+- One takes the rest of its sentence, even in "Flour, this may contain NUTS, MILK." If it ends its line with a comma, it takes the next line too.
+- One can take the ingredients that share its brackets, as in "pesto (made in our kitchen from basil and CASHEWS)." and "chocolate (may contain NUTS, sugar, MILK)." After a full stop, it takes whatever they hold.
+- One ends early at "1.", at an initial, at an abbreviation that the program doesn't know, or at a blank line after ":-" or after a food. The rest is printed as ingredients.
+- A line break can part "free from" from "traces of NUTS", which then becomes a warning.
+
+**In dishes**
+- A recipe's line with no colon is just a name, so "5 Ham; ham.txt" has none of the ham's ingredients.
+- "Ingredients list:" leaves "list:" in the part's brackets.
+- "Contains:" counts every mention outside a warning, even "Free from nuts". It misses any ingredient that a warning took.
+
+**In printing**
+- A line can break inside "125,5g".
+- `--capitals` keeps "see ingredients in bold", though the label has no bold.
+- With `--capitals`, the allergen "E220" looks no different from "E330". Nor does one stand out in a script that has no capitals.
 
 ## What's proved
 
-The numbers are those of the rules in NOTES.md. Each rule says what's proved, and then what's only tested. REVIEWS.md has the known bugs.
+The numbers are those of the rules in NOTES.md. Each rule says what's proved, and then what's only tested.
 
 Several rules share one gap: **where a sentence or a warning ends is mostly only tested.** They hold of a statement as the program divided it. If it takes an ingredient for part of a warning, that ingredient is printed with the warning, and is left out of a dish's brackets and "Contains:" line. If it ends a warning early, the rest counts as ingredients.
 
