@@ -1,8 +1,10 @@
 # deli-label
 
-Turns a supplier's ingredient statement into text for a deli scale's label. It marks the allergens in the store's own table, wraps the wording, and reports wherever the supplier's emphasis disagrees with the table. It can also make one label for a dish from several suppliers' statements, and use capitals for a scale that has no bold.
+This command turns a supplier's ingredient statement into text for a deli scale's label. It marks the allergens that are in the store's own table, wraps the wording to fit, and reports wherever the supplier's emphasis disagrees with the table. When it can tell that a label wouldn't be safe, it prints none and asks for a person's review. It can also make one label for a dish from several suppliers' statements.
 
-Build it with `stet build`, which writes tmp/main. Then:
+## Making a label
+
+Run `stet build`, which writes the program to tmp/main. Then give it your table and a statement:
 
     $ tmp/main --allergens sample/allergens.txt --width 32 --lines 8 sample/brownie.txt
     sample/brownie.txt:1:59: "BUTTER" is emphasized by the supplier, but is an exception in the table
@@ -15,16 +17,20 @@ Build it with `stet build`, which writes tmp/main. Then:
     tartar.
     May contain <b>PEANUTS</b>.
 
-The label goes to standard output, and reports go to standard error. The marks take no room. The width is 40 unless you give one, and without `--lines` a label may be any length.
+The first two lines are reports, which go to standard error. The rest is the label, which goes to standard output.
 
-Each file is one statement, in English and UTF-8. With no file, it reads standard input. With several, each gets the heading `==> FILE <==`, and a bad one doesn't stop the rest.
+The table decides which words are marked with `<b>` and `</b>`, and those marks take no room. The supplier's wording and capitals are kept, and only their emphasis marks, invisible characters and extra white space are removed. A warning, such as "may contain", "traces of", "not suitable for" or "made in a factory", gets lines of its own to the end of its sentence.
+
+The width is 40 unless you give one, and without `--lines` a label may be any length. Each file is one statement, in English and UTF-8. With no file, the program reads standard input. With several, each gets the heading `==> FILE <==`, and a bad one doesn't stop the rest. The worst outcome gives the exit code, which is 1 in the example.
 
 | Exit code | Meaning, from best to worst |
 |-|-|
 | 0 | Every label is ready. |
 | 1 | Every label was written, but a supplier's emphasis disagrees with the table. |
-| 3 | A statement or a recipe needs review, and got no label. The report says why, such as unbalanced brackets or too little room. |
+| 3 | A statement or a recipe needs review, and got no label. |
 | 2 | An option, the table or a recipe is wrong, or a file can't be read. |
+
+Read [Limits](#limits) before you rely on a label. NOTES.md has the finer rules.
 
 ## The table
 
@@ -33,21 +39,22 @@ Each file is one statement, in English and UTF-8. With no file, it reads standar
     peanut: peanut butter
     except: cocoa butter, cream of tartar
 
-Phrases match whole words, whatever their capitals, accents and hyphens, and may be listed in the singular or in the regular plural. So "butter" finds "BUTTERS" and "almonds" finds "almond", but "buttermilk" needs its own entry. So does each form of a word such as "loaf" or "tomato", whose plural doesn't follow the rule in NOTES.md. A form that you list keeps its own meaning, so if "bitters" finds a "bitter" that you don't want, add "except: bitter".
+Only what's in the table is marked, and sample/allergens.txt is just a start. An allergen's name is one of its phrases, and a phrase may belong to several allergens. Where phrases overlap, the one with the most words decides, and an allergen wins a tie with an exception. So "cocoa butter" isn't dairy. "Cocoa, butter" is, since a phrase doesn't match across punctuation that it lacks.
 
-The phrase with the most words decides, and an allergen wins a tie. Only what's in the table is marked, and sample/allergens.txt is just a start.
+Phrases match whole words, whatever their capitals, accents and hyphens, and may be listed in the singular or in the regular plural. So "butter" finds "BUTTERS" and "almonds" finds "almond", but "buttermilk" needs its own entry. So does each form of a word such as "loaf" or "tomato". A form that you list keeps its own meaning, so if "bitters" finds a "bitter" that you don't want, add "except: bitter".
 
-A statement goes for review if reading across its hyphens, with or without spaces beside them, finds an allergen that those words don't otherwise have. So "ground-NUT", "pea- nuts" and "E- 150d" do, if the table has them. "hazel-NUTS", which is nut either way, and "SULPHUR-DIOXIDE" get their labels. It also goes for review if reading a blank line or a page break as a space finds such an allergen, as when one comes between "sulphur" and "dioxide".
+A table is refused, with the line's number, if an allergen's name or phrase has a bracket of any shape, or its name starts with a number and a full stop. So write `nut: tree nuts, almond, cashew`, and not `1. nut: tree nuts (almond, cashew)`. Exceptions and comments may have brackets.
 
-A table is refused, with exit code 2 and the line's number, if an allergen's name or phrase has a bracket of any shape, or its name starts with a number and a full stop. So write `nut: tree nuts, almond, cashew`, and not `1. nut: tree nuts (almond, cashew)`. Exceptions, such as "butter (cocoa)", and comments may have brackets.
+## What goes for review
 
-## Warnings
+A statement gets a report and no label in these cases:
 
-A warning starts a line of its own. The program knows wordings such as "may contain", "traces of" and "made in a factory". It also knows any sentence that begins with "may" or "might" and then "also", "have", "be" or "come", as "May have come into contact with nuts" does.
-
-Where brackets with a warning follow an ingredient, with no full stop between, they may hold its own ingredients too. So the statement goes for review if they hold a semicolon, or if they hold a comma and their first word isn't "may". "Pecorino (not suitable for vegetarians; MILK, salt)." goes for review, and "chocolate (may contain NUTS, MILK)." gets a label.
-
-NOTES.md says what counts as a warning or as a supplier's emphasis, and what else goes for review.
+- Its brackets don't balance.
+- It takes too many lines, or has a word that's wider than the label.
+- A hyphen, a blank line or a page break may split a word or hide an allergen, as in "ground-NUT".
+- A warning can't be told apart from the ingredients, as in "Pecorino (not suitable for vegetarians; MILK, salt)."
+- It has no ingredients, or they're on several lines with no commas.
+- It isn't UTF-8, or it has control characters, or HTML tags or entities other than those for emphasis.
 
 ## Dishes
 
@@ -59,9 +66,7 @@ With `--goods FOLDER`, each file, or standard input, is a recipe, and gets one l
     5 Butter
     10 Lettuce
 
-Each line is a part: its weight in whole grams, its name, and optionally a colon and its statement's file inside the folder. Blank lines and lines that start with # are skipped.
-
-A weight has no unit. So a line is bad if its name's first word is g, grams, kg, ml, l, oz, lb or lbs, in any capitals, with or without a full stop. That word runs to white space or the name's end, so "Gram flour", "Pound cake" and "L-cysteine" are names. So is "kilo Potatoes", since no other unit is known.
+Each line is a part. It gives a weight in whole grams with no unit, a name, and optionally a colon and the file of its statement inside the folder. Blank lines and lines that start with # are skipped.
 
     $ tmp/main --allergens sample/allergens.txt --goods sample/goods sample/sandwich.txt
     Bread (<b>WHEAT</b> flour, water), Ham (Pork,
@@ -69,13 +74,13 @@ A weight has no unit. So a line is bad if its name's first word is g, grams, kg,
     Contains: <b>milk</b>, <b>wheat</b>.
     May contain <b>SESAME</b>.
 
-- **The parts** go heaviest first, with ties in the recipe's order. A part's brackets hold all of its statement but the warnings, a leading "Ingredients:", a final full stop or comma, and any sentence that's just "Contains" and allergens' names from the table. So "Contains: MILK and EGGS." goes, but "Contains WHEY." stays. Outside brackets, "Contains:" at the start of a line begins a sentence, even if the line before has no stop. Where a blank line or a warning divided the statement, or a sentence went from after a line with no stop, a comma is added, unless there's a full stop, comma, semicolon or colon already.
+- **The parts** go heaviest first, with ties in the recipe's order. A part's brackets hold all of its statement but the warnings, a leading "Ingredients:", a final full stop or comma, and any sentence that's just "Contains" and allergens' names from the table. So "Contains: MILK and EGGS." goes, but "Contains WHEY." stays.
 - **"Contains:"** names each allergen that's in a part's name, or in its statement outside the warnings. They're in the table's order, and spelled as in their first rows. With no allergens, there's no such line.
 - **The warnings** follow word for word, in the order of the parts. Only the first is printed of those that differ just in capitals, emphasis, spacing or a final full stop.
 
 `--width` and `--lines` apply to the whole label. Disagreements are reported as for each statement alone. A part's name is read like a statement and marked, but never reported.
 
-A recipe goes for review if any of its statements or names would, if a name has a warning, or if nothing is left for a part's brackets. It also does if a warning begins in the middle of both a sentence and a line, as in "Rind not suitable for consumption.", unless it has brackets of its own. A bad line, a file that's unreadable or outside the folder, or a recipe with no parts gives exit code 2. One run tells you of every such line and file.
+A recipe goes for review if any of its statements or names would, if a name has a warning, or if nothing is left for a part's brackets. It also does if a warning can't be moved out of its sentence, as in "Rind not suitable for consumption." A bad line, a file that's unreadable or outside the folder, or a recipe with no parts gives exit code 2. One run tells you of every such line and file.
 
 ## Capitals
 
@@ -86,9 +91,9 @@ For a scale that has no bold, `--capitals` prints no marks, and puts each allerg
     Potatoes, CRÈME FRAÎCHE, salt.
     May contain MUSTARD.
 
-Only allergens are emphasized, so any other word that has two capitals in a row is printed in small letters. "Cocoa BUTTER" becomes "Cocoa butter", and "EDTA" becomes "edta". "Potatoes" and "vitamin A" stay as they are.
+Only allergens are emphasized, so any other word that has two capitals in a row is printed wholly in small letters, even at the start of a sentence. "Cocoa BUTTER" becomes "Cocoa butter", and "EDTA" becomes "edta". "Potatoes", "vitamin A" and "E330" stay as they are.
 
-It works for a statement, for a batch and with `--goods`, where it also covers the parts' names, the "Contains:" line and the warnings. A batch's headings don't change, and disagreements still quote the supplier's spelling.
+In a dish, this also covers the parts' names, the "Contains:" line and the warnings. A batch's headings don't change, and disagreements still quote the supplier's spelling.
 
 ## Limits
 
@@ -128,39 +133,43 @@ Each of these can give a wrong label with exit code 0, so read a new label befor
 
 ## What's proved
 
-The numbers are those of the rules in NOTES.md. Each rule says what's proved, and then what's only tested.
+`stet prove` shows that the following hold for every statement and every table. They take a statement as the program divided it into words, sentences and warnings, so they don't rule out the limits above. Nor do they cover a run that's stopped by a failed check, such as that of an index.
 
-Several rules share one gap: **where a sentence or a warning ends is mostly only tested.** They hold of a statement as the program divided it. If it takes an ingredient for part of a warning, that ingredient is printed with the warning, and is left out of a dish's brackets and "Contains:" line. If it ends a warning early, the rest counts as ingredients.
+For a statement:
 
-### A statement
+- **The wording is kept.** The label has all of the statement's characters in order, apart from white space, invisible characters, emphasis tags, asterisks and underscores. It adds only its own marks and line breaks, and words with white space between them stay apart.
+- **Plain footnotes are kept.** If no asterisk or underscore comes just before a letter, a digit, or an opening bracket or quote, they all stay.
+- **The label fits.** No line is wider than the label, counted as a terminal would, and there are no more lines than it holds.
+- **The longest phrase decides.** Within a list of ingredients or a warning, no phrase of the table is overlooked, unless a hyphen or a blank line splits it. An exception hides an allergen only if it's longer. The marks are around just the words that this makes allergens.
+- **Warnings have their own lines.** No wording that's recognized as a warning, or as a hint of one, starts on a line of ingredients. A warning's lines hold just that wording, any lead-in such as "Allergy advice:", and the rest of its sentence.
+- **A warning in an ingredient's brackets has no semicolon.** Nor has it a comma outside a number, unless its first word is "may". This covers brackets straight after the ingredient, with no full stop between.
+- **Unbalanced brackets get no label,** and no part of a label is printed for any statement that goes for review.
+- **Disagreements are reported.** Every word that could name a food, and whose emphasis disagrees with the table, is quoted in a report that says how. Each report points at a word that disagrees. When a label is printed, so is a line for each report, and the exit code is 0 only if there were none.
 
-These hold for every statement and every table, from the statement's bytes to the text that's printed.
+For a dish, once its parts' statements have been read:
 
-1. **The wording is kept.** Apart from white space, invisible characters, emphasis tags, asterisks and underscores, the label has all of the statement's characters, in order. It adds only its own marks and line breaks, and words with white space between them stay apart. Asterisks and underscores are all kept too, if none comes just before a letter, a digit, or an opening bracket or quote. Otherwise, telling a footnote's mark from the supplier's emphasis is only tested.
-2. **The label fits.** No line's words and spaces take more columns than the label has, counted as a terminal would, and there are no more lines than it holds. Where a line may break, and taking the fewest lines, are only tested.
-3. **The longest phrase decides.** None of the table's phrases is overlooked, unless the statement is divided in the middle of it, as it can be at a blank line or a page break, or a hyphen splits it. Sending the statement for review if that hides an allergen is only tested. An exception hides an allergen only if it's longer. Without `--capitals`, the label's marks are around just the words that this makes allergens. Reading the table's rows into phrases, adding their plurals and singulars, finding where a word ends, and ignoring capitals and accents are only tested.
-4. **Warnings have their own lines.** No wording that's recognized as a warning, or as a hint of one such as "traces", starts on a line of ingredients. A warning's lines hold just that wording, any lead-in such as "Allergy advice:", and the rest of its sentence, whatever that says. One that's in brackets straight after an ingredient, with no full stop between, has no semicolon, and no comma outside a number unless its first word is "may". Which wordings are recognized, which words count as an ingredient there, and sending any other warning with unclear bounds for review, are only tested. So is finding a sentence that begins "May have" or the like after an abbreviation, a stop inside brackets or a line with no stop.
-5. **Unbalanced brackets get no label.** A label is printed only if the brackets in the statement as it was written balance, and no part of one is printed for a statement that goes for review. Which characters open and close each shape of bracket is only tested.
-6. **Disagreements are reported.** Every word whose emphasis disagrees with the table is quoted in a report that says how, and each report points at such a word. Words that can't name a food, such as "Ingredients", aren't reported. When a label is printed, so is a line for each report, and the exit code is 0 only if there were none. What counts as the supplier's emphasis, which words can't name a food, and the text of those lines are only tested.
+- **The label is whole, and it fits.** It's printed only if every line of the recipe gave a part, and no piece of it is printed otherwise.
+- **Every part is there.** The label begins with each part once, heaviest first and with ties in order, as its name and then its own brackets.
+- **A part keeps its ingredients.** Its brackets hold the statement's words outside its warnings, in order and with the same marks, though spaces, commas and full stops may differ. All else that can be missing is a leading "Ingredients:", and sentences that have only "Contains", allergens, "and" and punctuation.
+- **The right allergens are chosen for "Contains:".** One is chosen exactly when one of its phrases is the longest for some word, in a part's name or outside the warnings of its statement.
+- **Every warning is there, on lines of its own.** After the parts and "Contains:" come just the parts' warnings, word for word. Each is printed, unless it counts as a repeat of one that is.
 
-### A dish
+With `--capitals`, all of that holds of the wording before its case is changed, and the label still fits afterward:
 
-A label is printed only if every line of the recipe gave a part, and no piece of one is printed otherwise. The whole label is wrapped and printed as in rule 2.
+- **Allergens are in capitals, and no marks are added.** Every word keeps its place, and each that would have been marked is put in capitals. Any other with two capitals in a row is put in small letters, and the rest are either kept or put in small letters.
 
-The rules below start from each part's statement once it has been read. It's only tested that this is the whole statement in the file that the recipe names, read as it would be alone.
+One more rule is checked on every run: the brackets within a dish's part balance.
 
-8. **"Contains:" has the right allergens.** An allergen is chosen for it exactly when one of its phrases is the longest for some word, in a part's name or outside the warnings of a part's statement. Ignoring capitals, and writing the chosen names on the line, once each, in order and emphasized, are only tested.
-9. **Every part is there, whole.** The label begins with each part once, heaviest first and with ties in order, as its name and then its own brackets. Those hold the statement's words outside its warnings, in order and with the same marks. Spaces, commas and full stops may differ. All else that can be missing is a leading "Ingredients:", and sentences that have only "Contains", allergens, "and" and punctuation. Which of those go, and where the spaces and commas are, are only tested. That the brackets within a part balance is checked on every run.
-10. **Every warning is there, on lines of its own.** After the parts and "Contains:" come just the parts' warnings, word for word. Each is printed, unless it counts as a repeat of one that is. What counts as a repeat, the warnings' order, and refusing one that can't be moved are only tested.
+## What's only tested
 
-### With `--capitals`
+`stet test --scripts` tries the following on examples and on generated input, but nothing proves them.
 
-The rules above hold of the wording before its case is changed, and rule 2 holds of it afterward.
-
-11. **Allergens are in capitals, and no marks are added.** Every word keeps its place. Each word that would have been marked is put in capitals. Any other word with two capitals in a row is put in small letters, and the rest are either kept or put in small letters. Which of the rest are kept, spotting two capitals in a row, and changing the case of a word that isn't plain ASCII, such as "crème", are only tested. It's also only tested that a supplier's own wording can't put a `<b>` or `</b>` on the label.
-
-## What else is only tested
-
-The proofs don't say that a sound statement gets a label. A test draws statements with nested brackets, footnotes, suppliers' marks and warnings, and compares the command's label, exit code and number of reports with a model's. Rule 7, that an allergen is found in the singular and in the plural, is tested on drawn tables against a model. Rule 12, that a hyphen or a break never hides an allergen, is tested on drawn tables and wording, against a model that tries every reading. Refusing any other word that a hyphen splits, or a list with no commas, is only tested. Reading the options, the files and a recipe's lines, keeping to the goods folder, and going through a batch, are too. Another test draws recipes, and compares their labels, exit codes and numbers of reports with a model's. Drawn statements and recipes are both tried with and without `--capitals`.
-
-Indexes, arithmetic and a few helpers' `require` lines are checked at run time, and the proofs don't cover a run that one of those stops.
+- **Getting a label at all.** The proofs don't say that a sound statement or recipe gets one. Tests generate both, with and without `--capitals`, and compare the label, the exit code and the number of reports with a simple model's.
+- **Reading the input.** This covers the options, the files, a batch, the table's rows and a recipe's lines. It also covers keeping to the goods folder, and giving each part the whole statement that it names, read as it would be alone.
+- **Recognizing words.** This covers where a word ends, singulars and plurals, ignoring capitals and accents, and which characters are which brackets.
+- **Finding sentences and warnings.** This covers which wordings are warnings, most of where a sentence or a warning begins and ends, and which words count as an ingredient before a warning's brackets.
+- **Sending doubtful wording for review.** This covers split words, allergens that a hyphen or a blank line hides, lists with no commas, and warnings that have unclear bounds or can't be moved.
+- **Reading the supplier's emphasis.** This covers what counts as emphasis, telling it from a footnote, which words can't name a food, and the text of a report's line.
+- **Breaking lines.** This covers where a line may break, and taking the fewest lines.
+- **Finishing a dish's wording.** This covers which headings and "Contains" sentences go, where the spaces and commas are, the warnings' order, and what counts as a repeat. It also covers writing the chosen allergens on the "Contains:" line, once each, in order and emphasized.
+- **Changing case.** This covers spotting two capitals in a row, which other words keep their case, and words that aren't plain ASCII. It also covers keeping a supplier's own `<b>` off a label in capitals.
