@@ -140,7 +140,7 @@ For a statement:
 - **The wording is kept.** The label has all of the statement's characters in order, apart from white space, invisible characters, emphasis tags, asterisks and underscores. It adds only its own marks and line breaks, and words with white space between them stay apart.
 - **Plain footnotes are kept.** If no asterisk or underscore comes just before a letter, a digit, or an opening bracket or quote, they all stay.
 - **The label fits.** No line is wider than the label, counted as a terminal would, and there are no more lines than it holds.
-- **The longest phrase decides.** Within a list of ingredients or a warning, no phrase of the table is overlooked, unless a hyphen or a blank line splits it. An exception hides an allergen only if it's longer. The marks are around just the words that this makes allergens.
+- **The longest phrase decides.** No phrase of the table is overlooked, unless a hyphen splits it or the statement is divided in the middle of it, as it can be at a blank line or a page break. An exception hides an allergen only if it's longer. The marks are around just the words that this makes allergens.
 - **Warnings have their own lines.** No wording that's recognized as a warning, or as a hint of one, starts on a line of ingredients. A warning's lines hold just that wording, any lead-in such as "Allergy advice:", and the rest of its sentence.
 - **A warning in an ingredient's brackets has no semicolon.** Nor has it a comma outside a number, unless its first word is "may". This covers brackets straight after the ingredient, with no full stop between.
 - **Unbalanced brackets get no label,** and no part of a label is printed for any statement that goes for review.
