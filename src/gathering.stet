@@ -39,6 +39,7 @@ pub fn gather(name: Str, bytes: [u8], folder: cli.File, listed: Table) -> Gather
   // This carries on past a bad part, so that one run tells of them all.
   var parts = List<Part>(), worst = Outcome.ready
   for at, line in lines {
+    // Until a line fails, each has given its part.
     invariant if worst is :ready | :disagrees {
       parts.size == at
         and every done in 0..at { is_part_for(parts[done], lines[done].entry, listed) }
