@@ -140,7 +140,7 @@ fn Part.allergens(self, listed: Table) -> List<Text> {
   claim every name: Text { result.has(name) == has_allergen(self, listed, name) }
   claim every name in result { listed.names.has(allergens.caseless(name)) }
 
-  var found = matching.allergen_names(@name.words, listed)
+  var found = matching.allergens_found_in(@name.words, listed)
   supplied = @supplied else return found
   for at, paragraph in supplied.paragraphs {
     invariant every name: Text {
@@ -150,7 +150,7 @@ fn Part.allergens(self, listed: Table) -> List<Text> {
     }
 
     if paragraph.role is :ingredients {
-      found.append(matching.allergen_names(paragraph.words, listed))
+      found.append(matching.allergens_found_in(paragraph.words, listed))
     }
   }
 

@@ -104,7 +104,7 @@ spec fn decides_a_word(found: Match, keys: [Text], listed: Table) -> Bool {
 }
 
 // A word has only one decider, so going by those could miss a phrase that ties with it.
-pub fn allergen_names(words: [Judged], listed: Table) -> List<Text> {
+pub fn allergens_found_in(words: [Judged], listed: Table) -> List<Text> {
   claim every name: Text { result.has(name) == has_allergen(words, listed, name) }
   claim every name in result { listed.names.has(allergens.caseless(name)) }
 

@@ -44,7 +44,7 @@ test "a longer allergen overrules an exception" {
 }
 
 fn named_in(text: Str, listed: Table) -> Text {
-  allergen_names(judge(tokens.of_text(text), listed), listed).join(" ")
+  allergens_found_in(judge(tokens.of_text(text), listed), listed).join(" ")
 }
 
 test "the longest phrase gives all of its allergens, and a shorter one gives none" {

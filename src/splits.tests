@@ -263,7 +263,7 @@ fn expect_found_or_refused(phrase: LongPhrase, cuts: [(u8, Str)]) {
   listed = allergens.parse(long_phrases)
   for setting in ["Rice, _, salt.", "Rice, mix (raw-_ oil)", "Rice, salt. May contain _"] {
     paragraphs = statement.parse(setting.replace("_", pieces.join("")), listed) catch _ { continue }
-    found = paragraphs.flat_map(paragraph => matching.allergen_names(paragraph.words, listed))
+    found = paragraphs.flat_map(paragraph => matching.allergens_found_in(paragraph.words, listed))
     expect found.has(phrase.allergen)
   }
 }
